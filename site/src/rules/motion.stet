@@ -79,8 +79,8 @@ pub fn Motion.new(
 
   match throw {
     :roll => {
-      tilt = 83 * degree
-      speed = (140 + 3 * strength) * millimeter_a_second
+      tilt = 79 * degree
+      speed = (140 + 2 * strength) * millimeter_a_second
       Motion { tilt, speed, whirl: curving_whirl(tilt, radius), contact, turn }
     }
     :spin => {

@@ -1,0 +1,101 @@
+// A coin on the counter, which is a motion with a place, a kind and two faces.
+import math { pi, tau }
+import ./currency { Face, Kind }
+import ./motion { Drag, Motion, Percent, State, Throw, Turn, least_fall, upright }
+import ./plane { Point, angle_of, bearing_of, radians, toward }
+import ./surface { Surface, within_rails }
+
+pub const tick_seconds = 0.001
+pub const ticks_a_minute = 60_000
+
+// An upright spinner wanders in a curve of this many radians a second.
+const wander = 1.3
+
+// All that decides how a coin will move, including its luck.
+pub data Flick {
+  kind: Kind,
+  place: Point,
+  throw: Throw,
+  strength: Percent,
+  heading: F64 = 0.0,
+  turn: Turn = :clockwise,
+  top: Face = :heads,
+}
+
+pub type Coin {
+  pub readonly id: Int,
+  pub readonly kind: Kind,
+  // The face that leans toward the ceiling.
+  pub readonly top: Face,
+  pub readonly motion: Motion,
+  // How many milliseconds it has spent moving.
+  pub readonly age: Int,
+  // The point beneath its center.
+  pub readonly place: Point,
+  pub readonly heading: F64,
+  // How far the contact point has traveled round the coin's own rim, in radians.
+  pub readonly rolled: F64,
+}
+  // Time costs a moving coin its tilt, so no coin ever moves for more than a minute.
+  claim if @motion.tilt > 0 { @motion.tilt + @age * least_fall <= upright }
+  claim 0 <= @age <= ticks_a_minute
+
+pub fn Coin.new(id: Int, flick: Flick) -> Coin {
+  claim result.id == id and result.kind == flick.kind and result.top == flick.top
+  claim result.is_moving()
+
+  Flick { kind, throw, strength, heading, turn, top, .. } = flick
+  motion = Motion(throw, strength, kind.radius, contact_for(heading, turn), turn)
+  place = within_rails(flick.place, F64(kind.radius))
+  Coin { id, kind, top, motion, age: 0, place, heading, rolled: 0.0 }
+}
+
+// A coin leans into its curve, so it touches the counter on the outer side of its path.
+fn contact_for(heading: F64, turn: Turn) -> motion.Bearing {
+  bearing_of(heading - F64(turn.sign) * pi / 2.0)
+}
+
+pub fn Coin.state(self) -> State { @motion.state() }
+pub fn Coin.is_moving(self) -> Bool { @state() != :flat }
+pub fn Coin.radius(self) -> F64 { F64(@kind.radius) }
+pub fn Coin.tilt(self) -> F64 { @motion.degrees().to_radians() }
+
+pub fn Coin.showing(self) -> Face? {
+  claim (result is not none) == (@motion.tilt == 0)
+  claim if result is some(face) { face == @top }
+
+  if @is_moving() { none } else { @top }
+}
+
+// A coin that straddles a seam counts as being on the slab beneath its center.
+pub fn Coin.surface(self) -> Surface { Surface.under(@place) }
+
+// How many times a second the contact point goes round the coin's own rim. The rim doesn't slip, so
+// it covers as much ground as the contact point does.
+pub fn Coin.rim_rate(self) -> F64 {
+  @motion.laps_a_second() * @tilt().cos() + @motion.millimeters_a_second() / (tau * @radius())
+}
+
+// How many times a second the face turns. The circle that a low coin traces is nearly as long as
+// its rim, so each lap leaves the face almost where it was.
+pub fn Coin.face_rate(self) -> F64 { (@motion.laps_a_second() - @rim_rate()).abs() }
+
+// A small, soft or rough coin loses its tilt sooner.
+fn drag_on(surface: Surface, kind: Kind) -> Drag {
+  Int(surface.drag) * kind.metal.softness * kind.edge.roughness / 625 / kind.radius
+}
+
+// Lets one millisecond pass.
+pub fn Coin.tick(edit self) {
+  claim @id == old @id and @kind == old @kind and @top == old @top
+  claim @motion.tilt <= max(0, old @motion.tilt - least_fall)
+
+  if not @is_moving() { return }
+  turning = if @state() == :spinning { wander } else { @motion.laps_a_second() * tau }
+  @heading += F64(@motion.turn.sign) * turning * tick_seconds
+  @place += toward(@heading) * (@motion.millimeters_a_second() * tick_seconds)
+  @rolled += @rim_rate() * tau * tick_seconds
+  drag = drag_on(@surface(), @kind)
+  @motion.tick(@kind.radius, drag)
+  @age += 1
+}
