@@ -99,3 +99,33 @@ pub fn Coin.tick(edit self) {
   @motion.tick(@kind.radius, drag)
   @age += 1
 }
+
+pub fn Coin.slide(edit self, by: Point) {
+  claim @id == old @id and @kind == old @kind and @top == old @top and @motion == old @motion
+
+  @place += by
+}
+
+// Bounces off something that pushes it along `normal`. Returns the speed at which they met, which
+// is 0 if the coin was already leaving.
+pub fn Coin.bounce(edit self, normal: Point) -> F64 {
+  claim @id == old @id and @kind == old @kind and @top == old @top
+  claim @motion.tilt == old @motion.tilt
+
+  direction = toward(@heading)
+  squareness = -direction.dot(normal)
+  if squareness <= 0.0 or @motion.speed == 0 { return 0.0 }
+  impact = squareness * @motion.millimeters_a_second()
+  @heading = angle_of(direction + normal * (2.0 * squareness))
+
+  // Only a rolling coin has to face the way that it's going.
+  contact = if @state() == :rolling { contact_for(@heading, @motion.turn) } else { @motion.contact }
+  @motion.knock(contact, (squareness * 100.0).to_int_clamped(0, 100))
+  impact
+}
+
+pub fn Coin.slap(edit self) {
+  claim @id == old @id and @kind == old @kind and @showing() == old @top
+
+  @motion.stop()
+}

@@ -1,0 +1,150 @@
+// All the coins that are out of the tray, and what happens when they meet each other or a rail.
+import ./coin { Coin, Flick }
+import ./motion { least_fall }
+import ./plane { Point, point }
+import ./surface { within_rails }
+
+pub const capacity = 12
+
+// Coins that overlap slide apart by at most this many millimeters a tick, so that none jumps.
+const largest_shove = 0.4
+
+// A graze at under this many millimeters a second makes no sound.
+const softest_impact = 8.0
+
+// An impact holds its speed, in millimeters a second.
+pub type Cause = flicked | hit_rail(F64) | hit_coin(F64) | came_to_rest | slapped
+
+// Something that happened, and the coin as it was just afterward.
+pub data Event { cause: Cause, coin: Coin }
+
+pub type Counter { pub readonly coins: List<Coin>, next_id: Int, events: List<Event> }
+  claim @coins.size <= capacity
+
+pub fn Counter.new() -> Counter { Counter { coins: [], next_id: 0, events: [] } }
+
+pub fn Counter.find(self, id: Int) -> Coin? { @coins.first_where(coin => coin.id == id) }
+
+pub fn Counter.is_still(self) -> Bool { @coins.all(coin => not coin.is_moving()) }
+
+// Returns what has happened since it was last called.
+pub fn Counter.take_events(edit self) -> List<Event> { replace(edit @events, []) }
+
+// Returns the new coin's id. On a full counter the oldest flat coin goes back to the tray to make
+// room, and if they're all moving, the flick is refused.
+pub fn Counter.flick(edit self, flick: Flick) -> Int? {
+  claim (result is none)
+    == (old @coins.size == capacity and every coin in old @coins { coin.is_moving() })
+  claim every coin in old @coins {
+    if coin.is_moving() {
+      any kept in @coins { identical(kept, coin) }
+    }
+  }
+
+  if @coins.size == capacity {
+    _ = @coins.remove(try @coins.find_where(coin => not coin.is_moving()))
+  }
+
+  id = @next_id
+  coin = Coin(id, flick)
+  @events.push(Event { cause: :flicked, coin })
+  @coins.push(coin)
+  @next_id += 1
+  id
+}
+
+pub fn Counter.slap(edit self, id: Int) {
+  claim @coins.size == old @coins.size
+  claim every i, coin in old @coins {
+    if coin.id == id { @coins[i].showing() == coin.top } else { identical(@coins[i], coin) }
+  }
+
+  for edit coin in @coins {
+    if coin.id == id and coin.is_moving() {
+      coin.slap()
+      @events.push(Event { cause: :slapped, coin })
+    }
+  }
+}
+
+pub fn Counter.pick_up(edit self, id: Int) { @coins.retain(coin => coin.id != id) }
+
+// Whether these are the same coins, the same way up, and each has lost `fall` of its tilt or all.
+spec fn have_fallen(before: [Coin], after: [Coin], fall: Int) -> Bool {
+  after.size == before.size and every i in 0..before.size {
+    after[i].id == before[i].id
+      and after[i].kind == before[i].kind
+      and after[i].top == before[i].top
+      and after[i].motion.tilt <= max(0, before[i].motion.tilt - fall)
+  }
+}
+
+pub fn Counter.advance(edit self, ticks: Size) {
+  claim terminates
+  claim have_fallen(old @coins, @coins, ticks * least_fall)
+
+  // However they collide, coins that are left alone for a minute all lie showing one face.
+  claim if ticks >= 60_000 {
+    every i, coin in old @coins { @coins[i].showing() == coin.top }
+  }
+
+  for done in 0..ticks {
+    invariant have_fallen(old @coins, @coins, done * least_fall)
+
+    @move_coins()
+    @part_coins()
+    @keep_within_rails()
+  }
+}
+
+fn Counter.move_coins(edit self) {
+  claim have_fallen(old @coins, @coins, least_fall)
+
+  for edit coin in @coins {
+    if not coin.is_moving() { continue }
+    coin.tick()
+    if not coin.is_moving() { @events.push(Event { cause: :came_to_rest, coin }) }
+  }
+}
+
+fn Counter.part_coins(edit self) {
+  claim have_fallen(old @coins, @coins, 0)
+
+  for later in 0..@coins.size {
+    for earlier in 0..later { @part(earlier, later) }
+  }
+}
+
+// Each coin keeps clear the circle that it will cover once it's flat.
+fn Counter.part(edit self, first: Size, second: Size) {
+  claim have_fallen(old @coins, @coins, 0)
+
+  apart = @coins[first].place - @coins[second].place
+  overlap = @coins[first].radius() + @coins[second].radius() - apart.length()
+  if overlap <= 0.0 { return }
+
+  // The push is slightly askew, or else a dead straight row of coins would jam between two rails.
+  normal = (apart + apart.perpendicular() * 0.05).normalize() else point(1, 0)
+  shove = min(overlap / 2.0, largest_shove)
+  impact = push(edit @coins[first], normal, shove) + push(edit @coins[second], -normal, shove)
+  if impact < softest_impact { return }
+  @events.push(Event { cause: :hit_coin(impact), coin: @coins[first] })
+  @events.push(Event { cause: :hit_coin(impact), coin: @coins[second] })
+}
+
+fn Counter.keep_within_rails(edit self) {
+  claim have_fallen(old @coins, @coins, 0)
+
+  for edit coin in @coins {
+    inward = within_rails(coin.place, coin.radius()) - coin.place
+    normal = inward.normalize() else continue
+    impact = push(edit coin, normal, inward.length())
+    if impact >= softest_impact { @events.push(Event { cause: :hit_rail(impact), coin }) }
+  }
+}
+
+// Returns the speed of the impact.
+fn push(edit coin: Coin, normal: Point, distance: F64) -> F64 {
+  coin.slide(normal * distance)
+  coin.bounce(normal)
+}

@@ -1,0 +1,100 @@
+import ./currency { Face, Kind }
+import ./motion { Percent, Throw, Turn }
+
+fn drop_at(x: F64, y: F64, kind: Kind = :tide) -> Flick {
+  Flick { kind, place: point(x, y), throw: :drop, strength: 0 }
+}
+
+fn roll_right_from(x: F64) -> Flick {
+  Flick { kind: :moon, place: point(x, 0), throw: :roll, strength: 100 }
+}
+
+fn counter_with(flicks: [Flick]) -> Counter {
+  var counter = Counter()
+  for flick in flicks { _ = counter.flick(flick) }
+  _ = counter.take_events()
+  counter
+}
+
+fn causes(edit counter: Counter) -> List<Cause> { counter.take_events().map(event => event.cause) }
+
+test "a rolling coin knocks on the rail, and comes back slower" {
+  var counter = counter_with([roll_right_from(130)])
+  counter.advance(100)
+  expect causes(edit counter) is [:hit_rail(impact)] and impact.is_near(340.0, 2.0)
+  expect counter.coins[0].place.x < 115.0
+  expect counter.coins[0].motion.millimeters_a_second().is_near(255.0, 5.0)
+}
+
+test "a rolling coin clinks on a flat one, which stays flat" {
+  var counter = counter_with([drop_at(0, 0)])
+  counter.advance(10_000)
+  expect causes(edit counter) == [:came_to_rest]
+  _ = counter.flick(roll_right_from(-40))
+  counter.advance(50)
+  expect causes(edit counter) is [:flicked, :hit_coin(_), :hit_coin(_)]
+  expect counter.coins.map(coin => coin.state()) == [:flat, :rolling]
+  expect counter.coins[1].place.x < -40.0
+}
+
+test "a coin is only slapped once, and doesn't then come to rest as well" {
+  var counter = counter_with([drop_at(0, 0)])
+  counter.slap(0)
+  counter.slap(0)
+  counter.advance(10_000)
+  expect causes(edit counter) == [:slapped]
+}
+
+test "a full counter gives up its oldest flat coin, and never a moving one" {
+  var counter = counter_with(List.filled(12, drop_at(0, 0)))
+  expect counter.flick(drop_at(0, 0)) is none
+  counter.slap(7)
+  counter.slap(3)
+  expect counter.flick(drop_at(0, 0)) == 12
+  expect counter.coins.map(coin => coin.id) == [0, 1, 2, 4, 5, 6, 7, 8, 9, 10, 11, 12]
+}
+
+fn expect_tidy(counter: Counter) {
+  expect counter.is_still()
+  for i, coin in counter.coins {
+    expect coin.place.x.abs() + coin.radius() <= 156.001
+    expect coin.place.y.abs() + coin.radius() <= 82.001
+    for other in counter.coins[..i] {
+      expect (coin.place - other.place).length() >= coin.radius() + other.radius() - 0.1
+    }
+  }
+}
+
+test "twelve of the largest coins on one spot spread out" {
+  (x, y) = each((0.0, 0.0), (156.0, 82.0), (0.0, -82.0), (-156.0, 0.0))
+  var counter = counter_with(List.filled(12, drop_at(x, y, kind: :moon)))
+  counter.advance(10_000)
+  expect_tidy(counter)
+}
+
+data Play {
+  kind: Kind,
+  x: i8,
+  y: i8,
+  throw: Throw,
+  strength: Percent,
+  heading: u8,
+  turn: Turn,
+  pause: u8,
+}
+
+test "after any flicks, the coins come to rest inside the rails and clear of each other" (
+  plays: List<Play>,
+) {
+  set_time_limit(120s)
+  var counter = Counter()
+  for play in plays {
+    Play { kind, throw, strength, turn, .. } = play
+    place = point(F64(play.x) * 1.3, F64(play.y))
+    _ = counter.flick(Flick { kind, place, throw, strength, heading: F64(play.heading), turn })
+    counter.advance(play.pause)
+  }
+
+  while not counter.is_still() { counter.advance(100) }
+  expect_tidy(counter)
+}
