@@ -1,0 +1,7 @@
+/* These proportions are those of the frames in picture/camera.stet. */
+.stage { position: relative; aspect-ratio: 332 / 160; }
+canvas { position: absolute; inset: 0; width: 100%; height: 100%; }
+
+@media (max-width: 600px) and (orientation: portrait) {
+  .stage { aspect-ratio: 184 / 276; }
+}
