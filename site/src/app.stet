@@ -1,4 +1,5 @@
 import ./stage { Stage }
+import ./tray { Tray }
 
 view Page() {
   <main class="dark">
@@ -6,5 +7,6 @@ view Page() {
       <h1>"The Money Changer’s Counter"</h1>
     </header>
     <Stage/>
+    <Tray/>
   </main>
 }

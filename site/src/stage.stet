@@ -1,17 +1,15 @@
 // The counter as it appears in the page.
 import browser
+import ./artwork
 import ./picture/camera { Camera }
-import ./picture/countertop { Slab }
+import ./picture/countertop
 import ./picture/pen { pen_of, start_picture }
-import ./rules/surface { Surface }
-
-var slabs: List<Slab> = Surface.all.map(surface => countertop.cut_slab(surface))
 
 fn paint_countertop(canvas: HTMLCanvasElement) {
   pen = pen_of(canvas)
   size = start_picture(pen)
   camera = Camera.fitting(size.x, size.y)
-  countertop.draw(pen, camera, @slabs)
+  countertop.draw(pen, camera, artwork.slabs)
   countertop.draw_names(pen, camera)
 }
 

@@ -1,0 +1,103 @@
+// Strikes the picture of each face once, to be squashed and turned wherever a coin is drawn.
+import browser
+import math { tau }
+import ../rules/currency { Face, Kind }
+import ../rules/plane { point }
+import ./dies { Luster, luster }
+import ./outline { outline }
+import ./pen { Pen, add_polygon, blank_sheet, briefly, start_circle }
+
+const picture_size = 320
+
+pub type Faces { pictures: List<List<HTMLCanvasElement>> }
+
+pub fn Faces.new() -> Faces {
+  Faces { pictures: Kind.all.map(kind => Face.all.map(face => strike(kind, face))) }
+}
+
+pub fn Faces.picture(self, kind: Kind, face: Face) -> HTMLCanvasElement {
+  @pictures[Int(kind)][Int(face)]
+}
+
+fn strike(kind: Kind, face: Face) -> HTMLCanvasElement {
+  pen = blank_sheet(picture_size, picture_size)
+  half = F64(picture_size) / 2.0
+  pen.set_transform(half / 100.0, 0, 0, half / 100.0, half, half)
+  pen.text_align = :center
+  metal = luster(kind.metal)
+  draw_blank(pen, kind, metal)
+
+  pen.global_composite_operation = :source_atop
+  emboss(pen, metal, () => {
+    fill_rim(pen, kind)
+    pen.fill(Path2D(dies.beads() + dies.mint_mark()))
+    if face == :heads { fill_heads(pen, kind) } else { fill_tails(pen, kind) }
+  })
+
+  pen.global_composite_operation = :destination_out
+  start_circle(pen, point(0, 0), kind.hole * 100.0)
+  pen.fill()
+  pen.canvas
+}
+
+// New metal has spokes of light and shade, which collectors call cartwheel luster.
+fn draw_blank(pen: Pen, kind: Kind, metal: Luster) {
+  spokes = pen.create_conic_gradient(0.6, 0, 0)
+  for i, light in [0.52, 0.36, 0.28, 0.4, 0.6, 0.42, 0.3, 0.38, 0.52] {
+    spokes.add_color_stop(F64(i) / 8.0, metal.lit(light).css())
+  }
+
+  pen.fill_style = spokes
+  pen.begin_path()
+  add_polygon(pen, outline(kind.edge).map(corner => corner * 100))
+  pen.fill()
+}
+
+// Whatever `fill` draws is raised, by drawing its shadow, its lit edge and then its top.
+fn emboss(pen: Pen, metal: Luster, fill: fn()) {
+  for (offset, light) in [(1.5, 0.0), (0.8, 0.1), (-0.7, 1.0), (0.0, 0.7)] {
+    briefly(pen, () => {
+      pen.translate(offset, offset)
+      pen.fill_style = metal.lit(light).css()
+      pen.shadow_color = metal.shade.css(0.8)
+      pen.shadow_blur = if light == 0.0 { 7 } else { 0 }
+      fill()
+    })
+  }
+}
+
+fn fill_rim(pen: Pen, kind: Kind) {
+  pen.begin_path()
+  for radius in [99.0, 93.0] {
+    add_polygon(pen, outline(kind.edge).map(corner => corner * radius))
+  }
+
+  add_polygon(pen, outline(:smooth).map(corner => corner * (kind.hole * 122.0)))
+  pen.fill(:evenodd)
+}
+
+fn fill_heads(pen: Pen, kind: Kind) {
+  pen.fill(Path2D(dies.emblem(kind)), :evenodd)
+  fill_lettering(pen, dies.motto(kind))
+}
+
+fn fill_tails(pen: Pen, kind: Kind) {
+  fill_lettering(pen, "FREE PORT OF WHIRL")
+  if kind.hole > 0.0 {
+    pen.font = "bold 48px 'Times New Roman', serif"
+    for x in [-42, 42] { pen.fill_text("{kind.value}", x, 16) }
+  } else {
+    pen.font = "bold 88px 'Times New Roman', serif"
+    pen.fill_text("{kind.value}", 0, 29)
+  }
+}
+
+fn fill_lettering(pen: Pen, words: Str) {
+  pen.font = "bold 20px Georgia, serif"
+  for i, letter in words.bytes {
+    briefly(pen, () => {
+      pen.rotate((F64(i) - F64(words.size - 1) / 2.0) * tau / 27.0)
+      pen.fill_text("{Char(letter)}", 0, -69)
+    })
+  }
+}
