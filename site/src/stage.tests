@@ -1,4 +1,5 @@
-import test_tabs { css, open_tab, wait }
+import test_tabs { css, open_blank_tab, open_tab, wait }
+import ./helpers { color_over, described, open_counter }
 
 with test_tabs
 
@@ -13,4 +14,25 @@ test "the slabs are brown wood, green glass and gray stone, from left to right" 
   expect wood.r > wood.g + 15 and wood.g > wood.b
   expect glass.g > glass.r + 30
   expect (stone.r - stone.b).abs() < 15 and stone.a == 255
+}
+
+test "the opening coins come to rest by themselves, and are drawn where they lie" {
+  tab = open_counter()
+  expect described(tab) == "Tide, rolling on wood. Sol, settling on stone. Moon, settling on glass."
+  wait(12s)
+  expect described(tab) == "Tide, heads on wood. Sol, heads on stone. Moon, heads on glass."
+  gold = color_over(tab, 106, 8)
+  expect gold.a == 255 and gold.r > gold.b + 60
+
+  // The Moon's radius is 22 mm.
+  silver = color_over(tab, -20, -2)
+  expect silver.a == 255 and silver.b >= silver.r
+  expect color_over(tab, -25, -2).a == 0
+}
+
+test "nothing moves by itself for someone who has asked for less motion" {
+  tab = open_blank_tab()
+  tab.set_reduced_motion(true)
+  tab.visit("/")
+  expect described(tab) == "Tide, heads on wood. Sol, heads on stone. Moon, heads on glass."
 }

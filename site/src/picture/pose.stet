@@ -1,0 +1,41 @@
+// Where a coin's parts are in space. Everything that's drawn of a coin comes from its pose.
+import vectors { Vec3, vec3 }
+import ../rules/coin { Coin }
+import ../rules/plane { Point, radians, toward }
+import ./camera { Camera, Spot }
+
+const up: Spot = vec3(0.0, 0.0, 1.0)
+
+pub data Pose {
+  // The centers of the two faces.
+  lower: Spot,
+  upper: Spot,
+  // The unit vector that points out of the upper face.
+  normal: Spot,
+  // From a face's center to the right of its picture, and to the foot.
+  right: Spot,
+  foot: Spot,
+  contact: Spot,
+}
+
+// With a `lag`, it's the pose from when the contact point was that many radians further back.
+pub fn Pose.new(coin: Coin, camera: Camera, lag: F64 = 0.0) -> Pose {
+  (radius, tilt, sign) = (coin.radius(), coin.tilt(), F64(coin.motion.turn.sign))
+  bearing = toward(radians(coin.motion.contact) + camera.yaw - sign * lag)
+  (outward, sideways) = (Vec3.of(bearing, 0.0), Vec3.of(bearing.perpendicular(), 0.0))
+  downhill = outward * tilt.cos() - up * tilt.sin()
+  normal = outward * tilt.sin() + up * tilt.cos()
+  lower = camera.spot(coin.place) + up * (radius * tilt.sin())
+  rolled = toward(sign * (coin.rolled - lag * tilt.cos())) * radius
+  Pose {
+    lower,
+    upper: lower + normal * coin.kind.thickness,
+    normal,
+    right: downhill * rolled.x - sideways * rolled.y,
+    foot: downhill * rolled.y + sideways * rolled.x,
+    contact: lower + downhill * radius,
+  }
+}
+
+// From a face's center to a point of its picture, on which the radius is 1.
+pub fn Pose.offset(self, on_face: Point) -> Spot { @right * on_face.x + @foot * on_face.y }

@@ -1,0 +1,69 @@
+// Draws the coins, each with a spark at the point where it touches the counter.
+import browser
+import math { tau }
+import ../rules/coin { Coin }
+import ./camera { Camera }
+import ./mint { Faces }
+import ./pen { Pen, hex, start_circle }
+import ./pose { Pose }
+import ./solid
+
+pub const spark = hex(0x6ff0ff)
+
+// A picture shows this many seconds of the contact point's path, as a camera's shutter would.
+const exposure = 1.0 / 30.0
+const tail_pieces = 28
+
+// `pace` is how fast time is passing, where 1 is usual.
+pub fn draw_coins(pen: Pen, camera: Camera, coins: [Coin], faces: Faces, pace: F64) {
+  for coin in coins {
+    solid.draw_shadow(pen, camera, coin)
+    solid.draw_reflection(pen, camera, coin)
+  }
+
+  for coin in coins.sorted_by(
+    coin => (coin.is_moving(), camera.spot(coin.place).y.to_int_clamped())
+  ) {
+    sweep = tau * min(coin.motion.laps_a_second() * pace * exposure, 2.0)
+    if coin.is_moving() {
+      solid.draw_blur(pen, camera, coin, sweep / 2.0)
+      draw_tail(pen, camera, coin, sweep)
+    }
+
+    solid.draw(pen, camera, coin, faces)
+    if coin.is_moving() { draw_spark(pen, camera, coin, sweep) }
+  }
+}
+
+// The tail grows as the contact point speeds up, until it closes into a ring.
+fn draw_tail(pen: Pen, camera: Camera, coin: Coin, sweep: F64) {
+  var from = camera.pixel(Pose(coin, camera).contact)
+  for piece in 1..=tail_pieces {
+    share = F64(piece) / F64(tail_pieces)
+    to = camera.pixel(Pose(coin, camera, lag: sweep * share).contact)
+    for (width, opacity) in [(5.5, 0.22), (1.8, 0.9)] {
+      pen.line_width = width * camera.scale * (1.0 - share / 2.0)
+      pen.stroke_style = spark.css(opacity * (1.0 - share))
+      pen.begin_path()
+      pen.move_to(from.x, from.y)
+      pen.line_to(to.x, to.y)
+      pen.stroke()
+    }
+
+    from = to
+  }
+}
+
+// Past half a lap a frame, a dot would seem to go backward. So it fades, and leaves the ring.
+fn draw_spark(pen: Pen, camera: Camera, coin: Coin, sweep: F64) {
+  opacity = (3.0 - 2.5 * sweep / tau).clamp(0.0, 1.0)
+  center = camera.pixel(Pose(coin, camera).contact)
+  radius = 4.5 * camera.scale
+  glow = pen.create_radial_gradient(center.x, center.y, 0, center.x, center.y, radius)
+  glow.add_color_stop(0.12, hex(0xffffff).css(opacity))
+  glow.add_color_stop(0.3, spark.css(0.7 * opacity))
+  glow.add_color_stop(1, spark.css(0.0))
+  pen.fill_style = glow
+  start_circle(pen, center, radius)
+  pen.fill()
+}

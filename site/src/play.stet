@@ -1,0 +1,54 @@
+// The state of the counter, and the clock that moves it.
+import ./rules/coin { Flick }
+import ./rules/counter { Counter }
+import ./rules/plane { point }
+
+// A hidden tab gets no frames, so a longer gap than this is taken as a pause.
+const longest_frame = 250.0
+
+// Frames go on for this many milliseconds after the last coin stops, and then the page idles.
+const afterglow = 2500.0
+
+pub var counter = opening()
+
+// The milliseconds that have passed on the counter.
+pub var clock = 0.0
+var last_stir = 0.0
+
+// The money changer has just set a coin going on each slab.
+fn opening() -> Counter {
+  var laid = Counter()
+  _ = laid.flick(Flick {
+    kind: :tide,
+    place: point(-125, -45),
+    throw: :roll,
+    strength: 0,
+    heading: 1.9,
+    turn: :counterclockwise,
+  })
+
+  _ = laid.flick(Flick { kind: :sol, place: point(106, 8), throw: :drop, strength: 100 })
+  _ = laid.flick(Flick { kind: :moon, place: point(0, 0), throw: :drop, strength: 100 })
+  if Window.matches_media("(prefers-reduced-motion: reduce)") { laid.advance(60_000) }
+  _ = laid.take_events()
+  laid
+}
+
+task keep_time {
+  run while not @counter.is_still() or @clock < @last_stir + afterglow
+
+  var last_frame = await Window.next_frame()
+  loop {
+    now = await Window.next_frame()
+    pass(min(now - last_frame, longest_frame))
+    last_frame = now
+  }
+}
+
+fn pass(milliseconds: F64) {
+  if not @counter.is_still() { @last_stir = @clock }
+  ticks = (@clock + milliseconds).floor() - @clock.floor()
+  @clock += milliseconds
+  @counter.advance(ticks.to_int_clamped(0))
+  _ = @counter.take_events()
+}
