@@ -21,3 +21,17 @@ main {
 
 h1, h2 { font-family: var(--font-heading); font-weight: 400; color: var(--brass); }
 h1 { font-size: clamp(1.25rem, 3vw, 2.1rem); letter-spacing: 0.01em; }
+
+.hints {
+  display: flex;
+  flex-wrap: wrap;
+  justify-content: center;
+  gap: 0 1.6em;
+  margin: 0;
+  padding: 0;
+  list-style: none;
+  font-size: 0.85rem;
+  color: #c9b99f;
+}
+
+.hints b { color: #fff3d1; }

@@ -1,12 +1,25 @@
+import widgets/toasts
+import ./hand
 import ./stage { Stage }
 import ./tray { Tray }
 
 view Page() {
-  <main class="dark">
+  <main class="dark" on.keydown.escape={hand.cancel()}>
     <header>
       <h1>"The Money Changer’s Counter"</h1>
     </header>
+    <Hints/>
     <Stage/>
     <Tray/>
+    <toasts.ToastList/>
   </main>
+}
+
+view Hints() {
+  <ul class="hints">
+    <li><b>"Hold"</b>" on the counter to wind up a spin"</li>
+    <li><b>"Drag"</b>" to roll"</li>
+    <li><b>"Tap"</b>" to drop a coin on its rim"</li>
+    <li><b>"Touch"</b>" a moving coin to slap it"</li>
+  </ul>
 }

@@ -1,11 +1,14 @@
-import test_tabs { BrowserTab, TestColor, css, open_tab }
+import test_tabs { BrowserTab, TestColor, css, open_blank_tab, wait }
 
 pub const coins = css("#coins")
 
-// Few frames make a long wait quick.
+// Opens the page with its first three coins at rest. Having few frames makes a long wait quick.
 pub fn open_counter() -> BrowserTab {
-  tab = open_tab("/")
-  tab.set_frame_rate(10)
+  tab = open_blank_tab()
+  tab.set_reduced_motion(true)
+  tab.visit("/")
+  tab.set_frame_rate(5)
+  wait(200ms)
   tab
 }
 
@@ -21,4 +24,21 @@ pub fn pixel_of(tab: BrowserTab, x: F64, y: F64) -> (F64, F64) {
 pub fn color_over(tab: BrowserTab, x: F64, y: F64) -> TestColor {
   (left, top) = pixel_of(tab, x, y)
   tab.color_at(coins, left, top)
+}
+
+// What the page says of each coin, oldest first.
+pub fn listed(tab: BrowserTab) -> List<Text> {
+  described(tab).split('.').list().filter(part => not part.is_blank()).map(part => "{part.trim()}")
+}
+
+pub fn point_over(tab: BrowserTab, x: F64, y: F64) {
+  (left, top) = pixel_of(tab, x, y)
+  tab.point_at(coins, left, top)
+}
+
+pub fn press_for(tab: BrowserTab, x: F64, y: F64, time: Duration) {
+  point_over(tab, x, y)
+  tab.pointer_down()
+  wait(time)
+  tab.pointer_up()
 }

@@ -1,4 +1,5 @@
 // The state of the counter, and the clock that moves it.
+import widgets/toasts
 import ./rules/coin { Flick }
 import ./rules/counter { Counter }
 import ./rules/plane { point }
@@ -28,19 +29,37 @@ fn opening() -> Counter {
   })
 
   _ = laid.flick(Flick { kind: :sol, place: point(106, 8), throw: :drop, strength: 100 })
-  _ = laid.flick(Flick { kind: :moon, place: point(0, 0), throw: :drop, strength: 100 })
+  _ = laid.flick(Flick { kind: :moon, place: point(0, 0), throw: :spin, strength: 0 })
   if Window.matches_media("(prefers-reduced-motion: reduce)") { laid.advance(60_000) }
   _ = laid.take_events()
   laid
 }
 
+pub fn flick(thrown: Flick) {
+  if @counter.flick(thrown) is none {
+    toasts.show("The counter is full of moving coins. Slap one, or let one settle.")
+  }
+}
+
+pub fn slap(id: Int) {
+  @counter.slap(id)
+  @last_stir = @clock
+}
+
+pub fn pick_up(id: Int) { @counter.pick_up(id) }
+
 task keep_time {
   run while not @counter.is_still() or @clock < @last_stir + afterglow
 
+  await each_frame(milliseconds => pass(milliseconds))
+}
+
+// Calls `step` for every frame from now on, with the milliseconds since the one before.
+pub fn each_frame(step: fn(F64)) {
   var last_frame = await Window.next_frame()
   loop {
     now = await Window.next_frame()
-    pass(min(now - last_frame, longest_frame))
+    step(min(now - last_frame, longest_frame))
     last_frame = now
   }
 }

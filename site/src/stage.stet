@@ -2,6 +2,8 @@
 // beneath needn't be painted for every frame.
 import browser
 import ./artwork
+import ./hand
+import ./picture/aim
 import ./picture/camera { Camera }
 import ./picture/countertop
 import ./picture/pen { pen_of, start_picture }
@@ -22,12 +24,13 @@ fn paint_countertop(canvas: HTMLCanvasElement) {
 }
 
 task paint_coins {
-  restart on @camera, play.counter, play.clock
+  restart on @camera, play.counter, play.clock, hand.grips
 
   fitted = @camera else return
   pen = pen_of(document.element("canvas#coins"))
   _ = start_picture(pen)
   scene.draw_coins(pen, fitted, play.counter.coins, artwork.faces, 1.0)
+  for _, grip in hand.grips { aim.draw(pen, fitted, grip.flick(), artwork.faces) }
 }
 
 pub view Stage() {
@@ -37,6 +40,17 @@ pub view Stage() {
       aria-hidden="true"
       on.mount={ResizeObserver(_ => paint_countertop(element)).observe(element)}
     ></canvas>
-    <canvas id="coins" role="img" aria-label={words.describe_all(play.counter.coins)}></canvas>
+    <canvas
+      id="coins"
+      role="img"
+      aria-label={words.describe_all(play.counter.coins)}
+      class.holding={not hand.grips.is_empty()}
+      on.pointerdown={if @camera is some(camera) { hand.press(event, camera) }}
+      on.pointermove={if @camera is some(camera) { hand.drag(event, camera) }}
+      on.pointerup={hand.release(event)}
+      on.pointercancel={hand.cancel()}
+      // A long press winds up a spin, so it mustn't open a menu.
+      on.contextmenu={if not hand.grips.is_empty() { event.prevent_default() }}
+    ></canvas>
   </div>
 }

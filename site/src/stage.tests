@@ -1,4 +1,4 @@
-import test_tabs { css, open_blank_tab, open_tab, wait }
+import test_tabs { css, open_tab, wait }
 import ./helpers { color_over, described, open_counter }
 
 with test_tabs
@@ -17,22 +17,19 @@ test "the slabs are brown wood, green glass and gray stone, from left to right" 
 }
 
 test "the opening coins come to rest by themselves, and are drawn where they lie" {
-  tab = open_counter()
-  expect described(tab) == "Tide, rolling on wood. Sol, settling on stone. Moon, settling on glass."
-  wait(12s)
+  tab = open_tab("/")
+  tab.set_frame_rate(5)
+  expect described(tab) == "Tide, rolling on wood. Sol, settling on stone. Moon, spinning on glass."
+  wait(18s)
   expect described(tab) == "Tide, heads on wood. Sol, heads on stone. Moon, heads on glass."
   gold = color_over(tab, 106, 8)
   expect gold.a == 255 and gold.r > gold.b + 60
 
-  // The Moon's radius is 22 mm.
-  silver = color_over(tab, -20, -2)
-  expect silver.a == 255 and silver.b >= silver.r
-  expect color_over(tab, -25, -2).a == 0
+  // The Sol's scallops are from 17 to 19 mm from its center.
+  expect color_over(tab, 90, 6).a == 255 and color_over(tab, 85, 6).a == 0
 }
 
 test "nothing moves by itself for someone who has asked for less motion" {
-  tab = open_blank_tab()
-  tab.set_reduced_motion(true)
-  tab.visit("/")
+  tab = open_counter()
   expect described(tab) == "Tide, heads on wood. Sol, heads on stone. Moon, heads on glass."
 }

@@ -39,3 +39,20 @@ pub fn Pose.new(coin: Coin, camera: Camera, lag: F64 = 0.0) -> Pose {
 
 // From a face's center to a point of its picture, on which the radius is 1.
 pub fn Pose.offset(self, on_face: Point) -> Spot { @right * on_face.x + @foot * on_face.y }
+
+// The coin that a finger lands on. A moving coin is a blur, so all that it sweeps through counts.
+pub fn coin_at(pixel: Point, coins: [Coin], camera: Camera) -> Coin? {
+  var nearest: Coin? = none, least = 1.05
+  for coin in coins {
+    distance = if coin.is_moving() {
+      (camera.pixel(Pose(coin, camera).upper) - pixel).length() / camera.scale
+    } else {
+      (camera.place(pixel) - coin.place).length()
+    }
+
+    radii = distance / coin.radius()
+    if radii < least { (nearest, least) = (coin, radii) }
+  }
+
+  nearest
+}

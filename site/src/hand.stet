@@ -1,0 +1,59 @@
+// What each finger is doing on the counter.
+import math { tau }
+import ./picture/camera { Camera }
+import ./picture/pose { coin_at }
+import ./play
+import ./rules/currency { Face }
+import ./rules/grip { Grip, Luck }
+import ./rules/motion { Turn }
+import ./rules/plane { point }
+import ./tray
+
+// The coin that each pointer holds.
+pub var grips = Map<Int, Grip>()
+
+pub fn fresh_luck() -> Luck {
+  heading = tau * F64(Random.below(360)) / 360.0
+  Luck { top: Face.all[Random.below(2)], turn: Turn.all[Random.below(2)], heading }
+}
+
+// A press slaps a moving coin, picks up a flat one, and otherwise takes one from the tray.
+pub fn press(event: PointerEvent, camera: Camera) {
+  if event.button != 0 or event.ctrl { return }
+  pixel = point(event.x, event.y)
+  touched = coin_at(pixel, play.counter.coins, camera)
+  if touched is some(coin) {
+    if coin.is_moving() { return play.slap(coin.id) }
+    play.pick_up(coin.id)
+  }
+
+  (kind, place) = (touched?.kind else tray.chosen, camera.place(pixel))
+  @grips[event.id] = Grip { kind, luck: fresh_luck(), from: place, to: place }
+}
+
+pub fn drag(event: PointerEvent, camera: Camera) {
+  if @grips.has(event.id) { @grips[event.id].to = camera.place(point(event.x, event.y)) }
+}
+
+pub fn release(event: PointerEvent) {
+  if @grips.swap_remove(event.id) is some(grip) { play.flick(grip.flick()) }
+}
+
+// The coins that are held go back to the tray.
+pub fn cancel() { @grips.clear() }
+
+task wind_up {
+  run while not @grips.is_empty()
+
+  await play.each_frame(milliseconds => {
+    for _, edit grip in @grips { grip.held += milliseconds }
+  })
+}
+
+// A button that's let go in another window is never reported.
+task cancel_on_leaving {
+  loop {
+    await Window.wait_for(["blur"])
+    cancel()
+  }
+}

@@ -1,0 +1,76 @@
+import test_tabs { wait }
+import ./helpers { coins, color_over, listed, open_counter, pixel_of, point_over, press_for }
+
+with test_tabs
+
+test "a tap drops the chosen coin on its rim, and it ends up showing a face" {
+  tab = open_counter()
+  tab.click("Minnow")
+  press_for(tab, 110, -55, 0ms)
+  expect listed(tab)[3..] == ["Minnow, settling on stone"]
+  wait(4s)
+  expect listed(tab)[3] is "Minnow, heads on stone" | "Minnow, tails on stone"
+  expect color_over(tab, 110, -55).a == 255
+}
+
+test "holding spins a coin, and a touch slaps only that one" {
+  tab = open_counter()
+  press_for(tab, 0, 55, 1s)
+  press_for(tab, 110, -50, 1s)
+  expect listed(tab)[3..] == ["Moon, spinning on glass", "Moon, spinning on stone"]
+
+  // This is the top of the upright coin, which is drawn well behind the spot that it stands on.
+  press_for(tab, 110, -80, 0ms)
+  expect listed(tab)[3..]
+    is ["Moon, spinning on glass", "Moon, heads on stone" | "Moon, tails on stone"]
+}
+
+test "a drag rolls a coin that way, even if it ends off the counter" {
+  tab = open_counter()
+  point_over(tab, -65, 50)
+  tab.pointer_down()
+  point_over(tab, 168, 50)
+  tab.pointer_up()
+  expect listed(tab)[3..] == ["Moon, rolling on wood"]
+  wait(400ms)
+  expect listed(tab)[3..] == ["Moon, rolling on glass"]
+}
+
+test "a flat coin is picked up and flicked again, whatever is chosen in the tray" {
+  tab = open_counter()
+  press_for(tab, 106, 8, 1s)
+  expect listed(tab) == ["Tide, heads on wood", "Moon, heads on glass", "Sol, spinning on stone"]
+}
+
+test "Escape puts a held coin back in the tray" {
+  tab = open_counter()
+  point_over(tab, 110, -50)
+  tab.pointer_down()
+  expect color_over(tab, 110, -60).a == 255
+  tab.press("escape")
+  tab.pointer_up()
+  expect listed(tab).size == 3 and color_over(tab, 110, -60).a == 0
+}
+
+test "a right click and an interrupted touch flick nothing" {
+  tab = open_counter()
+  point_over(tab, 110, -50)
+  tab.right_click(coins)
+  (x, y) = pixel_of(tab, 110, -50)
+  tab.finger_down(coins, x, y)
+  tab.cancel_touch()
+  expect listed(tab).size == 3 and color_over(tab, 110, -60).a == 0
+}
+
+test "two fingers each throw their own coin" {
+  tab = open_counter()
+  ((x, y), (other_x, other_y)) = (pixel_of(tab, 110, -50), pixel_of(tab, 0, 55))
+  tab.finger_down(coins, x, y)
+  tab.finger_down(coins, other_x, other_y, finger: 2)
+  tab.finger_move(coins, other_x - 90.0, other_y, finger: 2)
+  wait(1s)
+  tab.finger_up()
+  expect listed(tab)[3..] == ["Moon, spinning on stone"]
+  tab.finger_up(finger: 2)
+  expect listed(tab)[3..] == ["Moon, spinning on stone", "Moon, rolling on glass"]
+}
