@@ -4,16 +4,20 @@ import ../rules/currency { Edge }
 import ../rules/plane { Point, toward }
 
 // This is a multiple of 7 and of 12, so that every facet and scallop ends on a corner.
-pub const corner_count = 84
+const corner_count = 84
 
-const outlines: List<List<Point>> = Edge.all.map(edge => {
-  List.filled_by(corner_count, i => {
-    share = F64(i) / F64(corner_count)
-    toward(tau * share - pi / 2.0) * reach(edge, share)
-  })
-})
+const outlines: List<List<Point>> = Edge.all.map(edge => points_round(edge, corner_count))
+const bump_places: List<List<Point>> = Edge.all.map(edge => points_round(edge, edge.bumps))
 
 pub fn outline(edge: Edge) -> [Point] { outlines[Int(edge)] }
+pub fn bumps(edge: Edge) -> [Point] { bump_places[Int(edge)] }
+
+fn points_round(edge: Edge, count: Size) -> List<Point> {
+  List.filled_by(count, i => {
+    share = F64(i) / F64(count)
+    toward(tau * share - pi / 2.0) * reach(edge, share)
+  })
+}
 
 // How far the edge is from the center, at this share of the way round.
 fn reach(edge: Edge, share: F64) -> F64 {

@@ -63,10 +63,8 @@ pub fn add_polygon(pen: Pen, corners: [Point]) {
   pen.close_path()
 }
 
-pub fn fill_polygon(pen: Pen, corners: [Point]) {
-  pen.begin_path()
-  add_polygon(pen, corners)
-  pen.fill()
+pub fn gradient_between(pen: Pen, from: Point, to: Point) -> CanvasGradient {
+  pen.create_linear_gradient(from.x, from.y, to.x, to.y)
 }
 
 pub fn start_circle(pen: Pen, center: Point, radius: F64) {

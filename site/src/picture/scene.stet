@@ -2,7 +2,9 @@
 import browser
 import math { tau }
 import ../rules/coin { Coin }
+import ../rules/plane { radians }
 import ./camera { Camera }
+import ./countertop { at_height }
 import ./mint { Faces }
 import ./pen { Pen, hex, start_circle }
 import ./pose { Pose }
@@ -12,7 +14,6 @@ pub const spark = hex(0x6ff0ff)
 
 // A picture shows this many seconds of the contact point's path, as a camera's shutter would.
 const exposure = 1.0 / 30.0
-const tail_pieces = 28
 
 // `pace` is how fast time is passing, where 1 is usual.
 pub fn draw_coins(pen: Pen, camera: Camera, coins: [Coin], faces: Faces, pace: F64) {
@@ -24,7 +25,7 @@ pub fn draw_coins(pen: Pen, camera: Camera, coins: [Coin], faces: Faces, pace: F
   for coin in coins.sorted_by(
     coin => (coin.is_moving(), camera.spot(coin.place).y.to_int_clamped())
   ) {
-    sweep = tau * min(coin.motion.laps_a_second() * pace * exposure, 2.0)
+    sweep = tau * coin.motion.laps_a_second() * pace * exposure
     if coin.is_moving() {
       solid.draw_blur(pen, camera, coin, sweep / 2.0)
       draw_tail(pen, camera, coin, sweep)
@@ -37,21 +38,23 @@ pub fn draw_coins(pen: Pen, camera: Camera, coins: [Coin], faces: Faces, pace: F
 
 // The tail grows as the contact point speeds up, until it closes into a ring.
 fn draw_tail(pen: Pen, camera: Camera, coin: Coin, sweep: F64) {
-  var from = camera.pixel(Pose(coin, camera).contact)
-  for piece in 1..=tail_pieces {
-    share = F64(piece) / F64(tail_pieces)
-    to = camera.pixel(Pose(coin, camera, lag: sweep * share).contact)
-    for (width, opacity) in [(5.5, 0.22), (1.8, 0.9)] {
-      pen.line_width = width * camera.scale * (1.0 - share / 2.0)
-      pen.stroke_style = spark.css(opacity * (1.0 - share))
-      pen.begin_path()
-      pen.move_to(from.x, from.y)
-      pen.line_to(to.x, to.y)
+  arc = min(sweep, tau)
+  at_height(pen, camera, 0.0, () => {
+    pen.translate(coin.place.x, coin.place.y)
+    pen.rotate(radians(coin.motion.contact))
+    pen.scale(1, -coin.motion.turn.sign)
+    fading = pen.create_conic_gradient(0, 0, 0)
+    fading.add_color_stop(0, spark.css())
+    fading.add_color_stop(arc / tau, spark.css(1.0 - arc / sweep))
+    pen.stroke_style = fading
+    pen.begin_path()
+    pen.arc(0, 0, coin.radius() * coin.tilt().cos(), 0, arc)
+    for (width, opacity) in [(7.0, 0.12), (4.5, 0.2), (2.0, 0.9)] {
+      pen.line_width = width
+      pen.global_alpha = opacity
       pen.stroke()
     }
-
-    from = to
-  }
+  })
 }
 
 // Past half a lap a frame, a dot would seem to go backward. So it fades, and leaves the ring.

@@ -1,5 +1,6 @@
 // Draws a coin as a solid thing, with its shadow and its reflection.
 import browser
+import math { tau }
 import vectors { vec3 }
 import ../rules/coin { Coin }
 import ../rules/currency { Kind }
@@ -8,15 +9,12 @@ import ../rules/surface { Surface }
 import ./camera { Camera, Spot }
 import ./dies { luster }
 import ./mint { Faces }
-import ./outline { corner_count, outline }
-import ./pen { Pen, add_polygon, briefly, fill_polygon }
+import ./outline { bumps, outline }
+import ./pen { Pen, add_polygon, briefly, gradient_between }
 import ./pose { Pose }
 
 // The lamp is high up, a little behind the counter and to the left.
 const toward_lamp: Spot = vec3(-0.36, -0.2, 0.91)
-
-// An edge mirrors the room behind the viewer, which is brightest in this direction.
-const toward_window: Spot = vec3(-0.55, 0.65, 0.52)
 
 table polish(surface: Surface) -> F64 {
   :wood  => 0.07
@@ -24,13 +22,30 @@ table polish(surface: Surface) -> F64 {
   :stone => 0.14
 }
 
-// Starts a path round a face, and round its hole. `cast` says where each point of it falls.
-fn start_face(pen: Pen, camera: Camera, kind: Kind, pose: Pose, cast: fn(Spot) -> Spot) {
+// Lets `draw_face` work on a face whose radius is 1. Given an offset from the face's center, `cast`
+// says where that falls.
+fn on_face(pen: Pen, camera: Camera, pose: Pose, cast: fn(Spot) -> Spot, draw_face: fn()) {
+  center = camera.pixel(cast(vec3(0.0, 0.0, 0.0)))
+  (right, foot) = (camera.pixel(cast(pose.right)) - center, camera.pixel(cast(pose.foot)) - center)
+  briefly(pen, () => {
+    pen.transform(right.x, right.y, foot.x, foot.y, center.x, center.y)
+    draw_face()
+  })
+}
+
+fn fill_silhouette(pen: Pen, camera: Camera, kind: Kind, pose: Pose, cast: fn(Spot) -> Spot) {
   pen.begin_path()
-  for share in [1.0, kind.hole] {
-    if share == 0.0 { continue }
-    add_polygon(pen, outline(kind.edge).map(at => camera.pixel(cast(pose.offset(at * share)))))
-  }
+  on_face(pen, camera, pose, cast, () => {
+    pen.arc(0, 0, kind.hole, 0, tau)
+    if kind.edge is :faceted | :scalloped {
+      add_polygon(pen, outline(kind.edge))
+    } else {
+      pen.move_to(1, 0)
+      pen.arc(0, 0, 1, 0, tau)
+    }
+  })
+
+  pen.fill(:evenodd)
 }
 
 pub fn draw_shadow(pen: Pen, camera: Camera, coin: Coin) {
@@ -38,13 +53,11 @@ pub fn draw_shadow(pen: Pen, camera: Camera, coin: Coin) {
   pen.fill_style = "rgb(0 0 0 / 0.15)"
 
   // Nested shadows soften the edge at far less cost than a blur.
-  for spread in [0.95, 1.0, 1.05] {
-    start_face(pen, camera, coin.kind, pose, offset => {
-      spot = pose.upper + offset * spread
+  for (depth, spread) in [(0.0, 0.97), (1.0, 1.0), (0.5, 1.07)] {
+    fill_silhouette(pen, camera, coin.kind, pose, offset => {
+      spot = pose.lower.mix(pose.upper, depth) + offset * spread
       spot - toward_lamp * (spot.z / toward_lamp.z)
     })
-
-    pen.fill(:evenodd)
   }
 }
 
@@ -63,8 +76,13 @@ pub fn draw_reflection(pen: Pen, camera: Camera, coin: Coin) {
   fading.add_color_stop(0, color.css(polish(coin.surface())))
   fading.add_color_stop(1, color.css(0.0))
   pen.fill_style = fading
-  start_face(pen, camera, coin.kind, pose, offset => (pose.upper + offset) * vec3(1.0, 1.0, -1.0))
-  pen.fill(:evenodd)
+  fill_silhouette(
+    pen,
+    camera,
+    coin.kind,
+    pose,
+    offset => (pose.upper + offset) * vec3(1.0, 1.0, -1.0),
+  )
 }
 
 // Faint copies of the coin, where it was over the last `sweep` radians of its contact point.
@@ -72,8 +90,7 @@ pub fn draw_blur(pen: Pen, camera: Camera, coin: Coin, sweep: F64) {
   pen.fill_style = luster(coin.kind.metal).body.css(0.13)
   for share in [0.25, 0.5, 0.75, 1.0] {
     pose = Pose(coin, camera, lag: sweep * share)
-    start_face(pen, camera, coin.kind, pose, offset => pose.upper + offset)
-    pen.fill(:evenodd)
+    fill_silhouette(pen, camera, coin.kind, pose, offset => pose.upper + offset)
   }
 }
 
@@ -82,36 +99,55 @@ pub fn draw(pen: Pen, camera: Camera, coin: Coin, faces: Faces) {
   sees_top = pose.normal.dot(camera.toward_eye()) >= 0.0
   (near, face) = if sees_top { (pose.upper, coin.top) } else { (pose.lower, coin.top.other()) }
   draw_edge(pen, camera, coin.kind, pose)
-
-  // The underside's picture is flipped, so that its lettering reads the right way round.
-  right = camera.shift(if sees_top { pose.right } else { -pose.right })
-  (center, foot) = (camera.pixel(near), camera.shift(pose.foot))
-  briefly(pen, () => {
-    pen.transform(right.x, right.y, foot.x, foot.y, center.x, center.y)
-    pen.image_smoothing_quality = :medium
-    pen.draw_image(faces.picture(coin.kind, face), -1, -1, 2, 2)
-  })
+  on_face(
+    pen,
+    camera,
+    pose,
+    offset => near + offset,
+    () => {
+      // The underside's picture is flipped, so that its lettering reads the right way round.
+      if not sees_top { pen.scale(-1, 1) }
+      pen.image_smoothing_quality = :medium
+      pen.draw_image(faces.picture(coin.kind, face), -1, -1, 2, 2)
+    },
+  )
 
   pen.fill_style = sheen(pen, camera, coin, near, if sees_top { pose.normal } else { -pose.normal })
-  start_face(pen, camera, coin.kind, pose, offset => near + offset)
-  pen.fill(:evenodd)
+  fill_silhouette(pen, camera, coin.kind, pose, offset => near + offset)
 }
 
 fn draw_edge(pen: Pen, camera: Camera, kind: Kind, pose: Pose) {
-  (corners, metal, eye) = (outline(kind.edge), luster(kind.metal), camera.toward_eye())
-  across = camera.shift(pose.upper - pose.lower)
-  for i, corner in corners {
-    side = corners[(i + 1) % corner_count] - corner
-    facing = pose.offset(point(side.y, -side.x)).normalize_or_zero()
-    if facing.dot(eye) <= 0.0 { continue }
-    groove = if kind.edge is :reeded | :milled and i % 2 == 0 { 0.22 } else { 0.0 }
-    pen.fill_style = metal.lit(0.3 + 0.5 * facing.dot(toward_window).powi(3) - groove).css()
-
-    // Each strip runs on under the next, so that no crack shows between them.
-    from = camera.pixel(pose.lower + pose.offset(corner))
-    to = camera.pixel(pose.lower + pose.offset(corner + side * 1.3))
-    fill_polygon(pen, [from, to, to + across, from + across])
+  center = camera.pixel(pose.lower)
+  (right, foot) = (camera.shift(pose.right), camera.shift(pose.foot))
+  across = camera.pixel(pose.upper) - center
+  rim = outline(kind.edge).map(corner => center + right * corner.x + foot * corner.y)
+  pen.begin_path()
+  for i, from in rim {
+    to = rim[(i + 1) % rim.size]
+    faces_viewer = (to - from).cross(across) > 0.0
+    if faces_viewer { add_polygon(pen, [from, to, to + across, from + across]) }
   }
+
+  (metal, reach) = (luster(kind.metal), point(1.0, 0.5) * (F64(kind.radius) * camera.scale))
+  glint = gradient_between(pen, center - reach, center + reach)
+  for i, light in [0.2, 0.45, 0.85, 0.3, 0.12, 0.35] {
+    glint.add_color_stop(F64(i) / 5.0, metal.lit(light).css())
+  }
+
+  pen.fill_style = glint
+  pen.fill()
+
+  // There's a groove for each bump. The face will cover those on the far side.
+  pen.begin_path()
+  for bump in bumps(kind.edge) {
+    from = center + right * bump.x + foot * bump.y
+    pen.move_to(from.x, from.y)
+    pen.line_to(from.x + across.x, from.y + across.y)
+  }
+
+  pen.line_width = 0.45 * camera.scale
+  pen.stroke_style = metal.shade.css(0.6)
+  pen.stroke()
 }
 
 // A band of lamplight lies across the face, and slides a long way for the slightest tilt. That's
@@ -119,10 +155,9 @@ fn draw_edge(pen: Pen, camera: Camera, kind: Kind, pose: Pose) {
 fn sheen(pen: Pen, camera: Camera, coin: Coin, center: Spot, facing: Spot) -> CanvasGradient {
   reach = point(1.0, 0.8) * (coin.radius() * camera.scale)
   middle = camera.pixel(center) + reach * (0.7 * (9.0 * (facing.x + facing.y)).tanh() - 0.15)
-  (from, to) = (middle - reach, middle + reach)
   metal = luster(coin.kind.metal)
   light = facing.dot(toward_lamp).clamp(0.0, 1.0)
-  band = pen.create_linear_gradient(from.x, from.y, to.x, to.y)
+  band = gradient_between(pen, middle - reach, middle + reach)
   for stop in [0.0, 1.0] {
     band.add_color_stop(stop, metal.shade.css(0.42 - 0.2 * light))
   }
