@@ -1,0 +1,42 @@
+// The sound of a single blow, such as a flick, a knock or a slap.
+import ./body { Body }
+import ./cue { Source, Strike }
+import ./timbre { Tone }
+
+pub type Chime { pub readonly source: Source, body: Body, blow: F64, samples_left: F64 }
+
+pub fn Chime.new(strike: Strike, sample_rate: F64) -> Chime {
+  (tones, strength) = tones_and_strength(strike)
+
+  // After eight times its decay, a tone is too faint to hear.
+  longest = tones.map(tone => tone.decay).max() else 0.0
+  Chime {
+    source: strike.source,
+    body: Body(tones, sample_rate),
+    blow: 0.01 * strength * sample_rate.sqrt(),
+    samples_left: 8.0 * longest * sample_rate,
+  }
+}
+
+fn tones_and_strength(strike: Strike) -> (List<Tone>, F64) {
+  kind = strike.source.kind
+  slab = timbre.of_slab(strike.source.surface, kind)
+  match strike.cause {
+    :flicked => (slab + timbre.of_coin(kind, 0.7, 4.0), 0.6)
+    :hit_rail(speed) => (timbre.of_rail + timbre.of_coin(kind, 0.4, 1.5), speed / 170.0)
+    :hit_coin(speed) => (timbre.of_coin(kind, 0.5, 2.0), speed / 170.0)
+    :came_to_rest => (slab + timbre.of_coin(kind, 0.08, 1.0), 1.3)
+    :slapped => (slab + timbre.of_finger, 1.3)
+  }
+}
+
+pub fn Chime.stop(edit self) { @body.damp() }
+
+pub fn Chime.is_over(self) -> Bool { @samples_left <= 0.0 or @body.is_silent() }
+
+pub fn Chime.sound(edit self, edit mix: [F32]) {
+  var force = List.filled(mix.size / 2, 0.0)
+  force[0] = replace(edit @blow, 0.0)
+  @body.sound(force, @source.pan, edit mix)
+  @samples_left -= F64(force.size)
+}

@@ -1,0 +1,160 @@
+// These tests listen to the samples that come out while real coins move on a real counter.
+import math { tau }
+import ../rules/coin { Coin, Flick }
+import ../rules/counter { Counter }
+import ../rules/currency { Kind }
+import ../rules/motion { Throw, Turn }
+import ../rules/plane { point, radians, toward }
+import ../rules/surface { Surface }
+
+type Studio { counter: Counter, synth: Synth, pace: F64 = 1.0 }
+
+fn studio_with(
+  kind: Kind,
+  surface: Surface,
+  throw: Throw = :drop,
+  turn: Turn = :clockwise,
+) -> Studio {
+  var counter = Counter()
+  _ = counter.flick(Flick { kind, place: surface.center(), throw, strength: 50, turn })
+  Studio { counter, synth: Synth(48_000.0) }
+}
+
+// Plays frames of 20 ms, and returns their sound in mono.
+fn Studio.record(edit self, frames: Int) -> List<F64> {
+  var samples = List<F64>()
+  var block = List.filled(2 * 960, F32(0.0))
+  for _ in 0..frames {
+    events = @counter.take_events()
+    @synth.hear(Cue(@counter.coins, events, @pace))
+    for start in 0..block.size by 240 { @synth.fill(edit block[start..start + 240]) }
+    for pair in block.chunks(2) { samples.push(F64(pair[0] + pair[1]) / 2.0) }
+    @counter.advance((20.0 * @pace).to_int_clamped(0))
+  }
+
+  samples
+}
+
+fn peak(samples: [F64]) -> F64 { samples.map(sample => sample.abs()).max() else 0.0 }
+
+fn loudness(samples: [F64]) -> F64 {
+  (samples.sum(sample => sample * sample) / F64(samples.size)).sqrt()
+}
+
+// How often the sound crosses zero, which is higher for a brighter one.
+fn brightness(samples: [F64]) -> Int {
+  var crossings = 0
+  for i in 1..samples.size {
+    if samples[i - 1] * samples[i] < 0.0 { crossings += 1 }
+  }
+
+  crossings
+}
+
+// How much of the sound is at one pitch.
+fn strength_at(samples: [F64], hertz: F64) -> F64 {
+  var total = point(0, 0)
+  for i, sample in samples { total += toward(tau * hertz * F64(i) / 48_000.0) * sample }
+  total.length() / F64(samples.size)
+}
+
+// The times, in milliseconds, of the taps that stand out from the hiss.
+fn taps_in(samples: [F64]) -> List<Int> {
+  var taps = List<Int>()
+  for i, sample in samples {
+    if sample.abs() > 0.3 and i / 48 > (taps.last() else 0) + 10 { taps.push(i / 48) }
+  }
+
+  taps
+}
+
+// The ticks at which the contact point passes the front of the counter.
+fn passes_of(take coin: Coin, ticks: Int) -> List<Int> {
+  var passes = List<Int>()
+  for tick in 0..ticks {
+    before = toward(radians(coin.motion.contact))
+    coin.tick()
+    if before.y > 0.0 and before.x * radians(coin.motion.contact).cos() <= 0.0 { passes.push(tick) }
+  }
+
+  passes
+}
+
+test "a tap is heard each time that the contact point passes the front, at either pace" {
+  slowness = each(1, 5)
+  var studio = studio_with(:compass, :stone, turn: each(Turn.all))
+  studio.pace = 1.0 / F64(slowness)
+
+  // In this time the coin goes from 7 laps a second to over 30.
+  passes = passes_of(studio.counter.coins[0], 4500)
+  taps = taps_in(studio.record(225 * slowness))
+  expect taps.size == passes.size and taps.size > 55
+  for i, tap in taps { expect (tap - passes[i] * slowness).abs() <= 8 }
+}
+
+test "the whir swells to the end, and then there's silence" {
+  var studio = studio_with(each(Kind.all), each(Surface.all))
+  _ = studio.counter.take_events()
+  var samples = List<F64>()
+  while not studio.counter.is_still() { samples += studio.record(1) }
+  expect 0.01 < loudness(samples[..24_000]) < loudness(samples[samples.size - 24_000..])
+  _ = studio.record(15)
+  expect peak(studio.record(5)) == 0.0
+  expect studio.synth.voices.is_empty() and studio.synth.chimes.is_empty()
+}
+
+test "a slap silences a coin in a fifth of a second, even the ring of its flick" {
+  var studio = studio_with(:moon, each(Surface.all), throw: each(Throw.all))
+  expect peak(studio.record(3)) > 0.05
+  studio.counter.slap(0)
+  _ = studio.record(10)
+  expect peak(studio.record(5)) == 0.0
+}
+
+test "the whir stops when the cues do, and comes back with them" {
+  var studio = studio_with(:minnow, :glass)
+  _ = studio.record(10)
+  var block = List.filled(256, F32(0.0))
+  for _ in 0..125 { studio.synth.fill(edit block) }
+  expect block.all(sample => sample == 0.0)
+  expect loudness(studio.record(20)) > 0.01
+}
+
+fn whir_on(kind: Kind, surface: Surface) -> List<F64> {
+  var studio = studio_with(kind, surface)
+  _ = studio.counter.take_events()
+  studio.record(50)
+}
+
+test "wood sounds duller than glass or stone" {
+  other = each(Surface.glass, Surface.stone)
+  expect brightness(whir_on(:sol, :wood)) < brightness(whir_on(:sol, other))
+}
+
+test "a coin rings at the pitch that its size and metal give it" {
+  // These are 0.253 × 0.0032 × 2680 / 0.022² / 2, and 0.253 × 0.002 × 3500 / 0.016² / 2.
+  (kind, own, other) = each((Kind.moon, 2241.5, 3459.0), (Kind.compass, 3459.0, 2241.5))
+  sound = whir_on(kind, :wood)
+  expect strength_at(sound, own) > 10.0 * strength_at(sound, other)
+}
+
+test "the ridges of a rolling coin buzz at the rate that they meet the counter" {
+  var studio = studio_with(:tide, :wood, throw: :roll)
+  _ = studio.counter.take_events()
+  sound = studio.record(12)
+
+  // At 230 mm/s its 88 mm rim goes round 2.6 times a second, and its curve adds 0.1 to that.
+  buzz = 36.0 * 2.7
+  expect strength_at(sound, 2.0 * buzz) > 3.0 * strength_at(sound, 2.5 * buzz)
+}
+
+test "a counterful of colliding coins never clips, at any sample rate" {
+  var studio = Studio { counter: Counter(), synth: Synth(each(8000.0, 44_100.0, 192_000.0)) }
+  for i in 0..12 {
+    flick = Flick { kind: Kind.all[i % 6], place: point(0, 0), throw: :roll, strength: 100 }
+    _ = studio.counter.flick(Flick { ..flick, heading: F64(i) })
+  }
+
+  sound = studio.record(200)
+  expect sound.all(sample => sample.abs() < 1.0) and loudness(sound) > 0.05
+}
