@@ -35,3 +35,14 @@ h1 { font-size: clamp(1.25rem, 3vw, 2.1rem); letter-spacing: 0.01em; }
 }
 
 .hints b { color: #fff3d1; }
+
+main > header {
+  display: flex;
+  flex-wrap: wrap;
+  align-items: center;
+  justify-content: space-between;
+  gap: 0.2rem 1.5rem;
+  margin-bottom: 0.6rem;
+}
+
+.switches { --gap: 1.4rem; }

@@ -1,12 +1,17 @@
 import widgets/toasts
 import ./hand
+import ./speaker { BrowserSpeaker, Speaker }
 import ./stage { Stage }
+import ./switches { Switches }
 import ./tray { Tray }
+
+with Speaker = BrowserSpeaker {}
 
 view Page() {
   <main class="dark" on.keydown.escape={hand.cancel()}>
     <header>
       <h1>"The Money Changer’s Counter"</h1>
+      <Switches/>
     </header>
     <Hints/>
     <Stage/>

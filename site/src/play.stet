@@ -3,6 +3,8 @@ import widgets/toasts
 import ./rules/coin { Flick }
 import ./rules/counter { Counter }
 import ./rules/plane { point }
+import ./sound/cue { Cue }
+import ./speaker { Speaker }
 
 // A hidden tab gets no frames, so a longer gap than this is taken as a pause.
 const longest_frame = 250.0
@@ -15,6 +17,13 @@ pub var counter = opening()
 // The milliseconds that have passed on the counter.
 pub var clock = 0.0
 var last_stir = 0.0
+
+pub var has_sound = true
+pub var is_slow = false
+pub live pace = if @is_slow { 0.2 } else { 1.0 }
+
+pub fn toggle_sound() { @has_sound = not @has_sound }
+pub fn toggle_slow_motion() { @is_slow = not @is_slow }
 
 // The money changer has just set a coin going on each slab.
 fn opening() -> Counter {
@@ -51,7 +60,7 @@ pub fn pick_up(id: Int) { @counter.pick_up(id) }
 task keep_time {
   run while not @counter.is_still() or @clock < @last_stir + afterglow
 
-  await each_frame(milliseconds => pass(milliseconds))
+  await each_frame(milliseconds => pass(milliseconds * @pace))
 }
 
 // Calls `step` for every frame from now on, with the milliseconds since the one before.
@@ -69,5 +78,6 @@ fn pass(milliseconds: F64) {
   ticks = (@clock + milliseconds).floor() - @clock.floor()
   @clock += milliseconds
   @counter.advance(ticks.to_int_clamped(0))
-  _ = @counter.take_events()
+  events = @counter.take_events()
+  Speaker.play(if @has_sound { Cue(@counter.coins, events, @pace) } else { Cue {} })
 }

@@ -29,7 +29,7 @@ task paint_coins {
   fitted = @camera else return
   pen = pen_of(document.element("canvas#coins"))
   _ = start_picture(pen)
-  scene.draw_coins(pen, fitted, play.counter.coins, artwork.faces, 1.0)
+  scene.draw_coins(pen, fitted, play.counter.coins, artwork.faces, play.pace)
   for _, grip in hand.grips { aim.draw(pen, fitted, grip.flick(), artwork.faces) }
 }
 
