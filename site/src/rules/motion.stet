@@ -17,7 +17,7 @@ pub type Speed = Int where 0 <= it <= 500 * millimeter_a_second
 pub type Bearing = Int where 0 <= it < full_lap
 pub type Percent = Int where 0 <= it <= 100
 
-// The millionths of its tilt that a settling coin loses each millisecond.
+// The millionths of its tilt that a coin at 15° loses to friction each millisecond.
 pub type Drag = Int where 0 <= it <= 10_000
 
 // In millimeters.
@@ -166,7 +166,9 @@ fn Motion.spin(edit self, radius: Radius, drag: Drag) {
 fn Motion.settle(edit self, radius: Radius, drag: Drag) {
   require @state() == :settling
 
-  tilt = @tilt - least_fall - (@tilt + degree) * drag / 1_000_000
+  // A steep coin skids as well as rolls, so it sinks quickly at first and lingers over its shiver.
+  skidding = @tilt * (@tilt + 10 * degree) / (25 * degree)
+  tilt = @tilt - least_fall - skidding * drag / 1_000_000
   if tilt < last_tilt { return @stop() }
   @tilt = tilt
   @speed = slowed(@speed, 3000)
