@@ -46,3 +46,6 @@ main > header {
 }
 
 .switches { --gap: 1.4rem; }
+
+.controls { --gap: 0.5rem; margin: 1rem 0.6% 0; }
+.tidying { margin-left: auto; }

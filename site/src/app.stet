@@ -1,5 +1,5 @@
 import widgets/toasts
-import ./hand
+import ./controls { Controls, Keys }
 import ./speaker { BrowserSpeaker, Speaker }
 import ./stage { Stage }
 import ./switches { Switches }
@@ -8,7 +8,7 @@ import ./tray { Tray }
 with Speaker = BrowserSpeaker {}
 
 view Page() {
-  <main class="dark" on.keydown.escape={hand.cancel()}>
+  <main class="dark" on.keydown={controls.press_key(event)}>
     <header>
       <h1>"The Money Changer’s Counter"</h1>
       <Switches/>
@@ -16,6 +16,8 @@ view Page() {
     <Hints/>
     <Stage/>
     <Tray/>
+    <Controls/>
+    <Keys/>
     <toasts.ToastList/>
   </main>
 }

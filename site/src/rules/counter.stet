@@ -2,7 +2,7 @@
 import ./coin { Coin, Flick }
 import ./motion { least_fall }
 import ./plane { Point, point }
-import ./surface { within_rails }
+import ./surface { Surface, within_rails }
 
 pub const capacity = 12
 
@@ -11,6 +11,9 @@ const largest_shove = 0.4
 
 // A graze at under this many millimeters a second makes no sound.
 const softest_impact = 8.0
+
+// Any coin can be put down this many millimeters from the nearest rim.
+const ample_room = 28.0
 
 // An impact holds its speed, in millimeters a second.
 pub type Cause = flicked | hit_rail(F64) | hit_coin(F64) | came_to_rest | slapped
@@ -147,4 +150,24 @@ fn Counter.keep_within_rails(edit self) {
 fn push(edit coin: Coin, normal: Point, distance: F64) -> F64 {
   coin.slide(normal * distance)
   coin.bounce(normal)
+}
+
+// The middle of the slab if that's clear, and otherwise the place on it with the most room.
+pub fn Counter.free_place(self, slab: Surface) -> Point {
+  var best = slab.center()
+  for (x, y) in [(-25, 52), (25, -52), (25, 52), (-25, -52), (-25, 0), (25, 0)] {
+    place = slab.center() + point(F64(x), F64(y))
+    if @room_at(place) > @room_at(best) { best = place }
+  }
+
+  best
+}
+
+fn Counter.room_at(self, place: Point) -> F64 {
+  var room = ample_room
+  for coin in @coins {
+    room = min(room, (coin.place - place).length() - coin.radius())
+  }
+
+  room
 }

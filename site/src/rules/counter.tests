@@ -98,3 +98,6 @@ test "after any flicks, the coins come to rest inside the rails and clear of eac
   while not counter.is_still() { counter.advance(100) }
   expect_tidy(counter)
 }
+
+expect counter_with([drop_at(0, 0)]).free_place(:stone) == point(104, 0)
+expect counter_with([drop_at(0, 0), drop_at(-25, 52)]).free_place(:glass) == point(25, -52)

@@ -1,0 +1,81 @@
+// The buttons and keys, which play the counter without a pointer.
+import icons { Icon }
+import widgets/shortcuts { Command }
+import ./hand
+import ./play
+import ./rules/motion { Throw }
+import ./rules/surface { Surface }
+import ./tray
+
+const button_strength = 60
+
+type Order = throw(Throw) | slap_all | clear | slow_motion | mute | put_back
+
+const commands: List<Command<Order>> = [
+  Command { id: :throw(:spin), label: "Spin a coin", keys: "s" },
+  Command { id: :throw(:roll), label: "Roll a coin", keys: "r" },
+  Command { id: :throw(:drop), label: "Drop a coin on its rim", keys: "d" },
+  Command { id: :slap_all, label: "Slap every coin", keys: "x" },
+  Command { id: :clear, label: "Clear the counter", keys: "c" },
+  Command { id: :slow_motion, label: "Slow motion", keys: "z" },
+  Command { id: :mute, label: "Sound on or off", keys: "m" },
+  Command { id: :put_back, label: "Put back the coin you’re holding", keys: "escape" },
+]
+
+var slab = Surface.glass
+var listener = shortcuts.Listener()
+
+fn run(order: Order) {
+  match order {
+    :throw(throw) => {
+      place = play.counter.free_place(@slab)
+      play.flick(hand.fresh_luck().flick(tray.chosen, place, throw, button_strength))
+    }
+    :slap_all => for id in play.counter.coins.map(coin => coin.id) { play.slap(id) }
+    :clear => for id in play.counter.coins.map(coin => coin.id) { play.pick_up(id) }
+    :slow_motion => play.toggle_slow_motion()
+    :mute => play.toggle_sound()
+    :put_back => hand.cancel()
+  }
+}
+
+pub fn press_key(event: KeyEvent) {
+  if @listener.press(event, commands) is some(order) and not event.repeat { run(order) }
+}
+
+pub view Controls() {
+  <div class="row controls">
+    <div class="row">
+      <button class="primary" on.click={run(:throw(:spin))}>
+        <Icon name={icons.tornado}/>"Spin"
+      </button>
+      <button on.click={run(:throw(:roll))}><Icon name={icons.redo}/>"Roll"</button>
+      <button on.click={run(:throw(:drop))}><Icon name={icons.arrow_down_to_line}/>"Drop"</button>
+    </div>
+    <div class="row">
+      <span class="muted" aria-hidden="true">"on"</span>
+      <div class="segmented" role="group" aria-label="Where the buttons put a coin">
+        for surface in Surface.all {
+          <button aria-pressed={surface == @slab} on.click={@slab = surface}>
+            {surface.label}
+          </button>
+        }
+      </div>
+    </div>
+    <div class="row tidying">
+      <button class="ghost" disabled={play.counter.is_still()} on.click={run(:slap_all)}>
+        <Icon name={icons.hand}/>"Slap all"
+      </button>
+      <button class="ghost" disabled={play.counter.coins.is_empty()} on.click={run(:clear)}>
+        "Clear"
+      </button>
+    </div>
+  </div>
+}
+
+pub view Keys() {
+  <section>
+    <h2>"Keys"</h2>
+    <shortcuts.Sheet commands={commands}/>
+  </section>
+}
