@@ -5,6 +5,7 @@
 :root {
   --font-heading: "Iowan Old Style", "Palatino Linotype", Palatino, Georgia, serif;
   --brass: #e6c778;
+  --spark: #6ff0ff;
   --hairline: rgb(230 199 120 / 0.2);
 }
 
@@ -49,3 +50,13 @@ main > header {
 
 .controls { --gap: 0.5rem; margin: 1rem 0.6% 0; }
 .tidying { margin-left: auto; }
+
+.beside {
+  display: grid;
+  grid-template-columns: minmax(0, 1fr) 19.5rem;
+  gap: 1.25rem;
+}
+
+@media (max-width: 960px) {
+  .beside { grid-template-columns: minmax(0, 1fr); }
+}

@@ -1,5 +1,6 @@
 import widgets/toasts
 import ./controls { Controls, Keys }
+import ./loupe { Loupe }
 import ./speaker { BrowserSpeaker, Speaker }
 import ./stage { Stage }
 import ./switches { Switches }
@@ -13,10 +14,10 @@ view Page() {
       <h1>"The Money Changer’s Counter"</h1>
       <Switches/>
     </header>
-    <Hints/>
-    <Stage/>
-    <Tray/>
-    <Controls/>
+    <div class="beside">
+      <div><Hints/><Stage/><Tray/><Controls/></div>
+      <Loupe/>
+    </div>
     <Keys/>
     <toasts.ToastList/>
   </main>

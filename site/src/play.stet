@@ -3,6 +3,7 @@ import widgets/toasts
 import ./rules/coin { Flick }
 import ./rules/counter { Counter }
 import ./rules/plane { point }
+import ./rules/trace { Trace }
 import ./sound/cue { Cue }
 import ./speaker { Speaker }
 
@@ -12,7 +13,24 @@ const longest_frame = 250.0
 // Frames go on for this many milliseconds after the last coin stops, and then the page idles.
 const afterglow = 2500.0
 
+// As the page opens, the money changer has just set a coin going on each slab.
+const opening_flicks: List<Flick> = [
+  Flick {
+    kind: :tide,
+    place: point(-125, -45),
+    throw: :roll,
+    strength: 0,
+    heading: 1.9,
+    turn: :counterclockwise,
+  },
+  Flick { kind: :sol, place: point(106, 8), throw: :drop, strength: 100 },
+  Flick { kind: :moon, place: point(0, 0), throw: :spin, strength: 0 },
+]
+
 pub var counter = opening()
+
+// This follows the coin that was flicked last.
+pub var trace = Trace(opening_flicks.size - 1)
 
 // The milliseconds that have passed on the counter.
 pub var clock = 0.0
@@ -25,28 +43,18 @@ pub live pace = if @is_slow { 0.2 } else { 1.0 }
 pub fn toggle_sound() { @has_sound = not @has_sound }
 pub fn toggle_slow_motion() { @is_slow = not @is_slow }
 
-// The money changer has just set a coin going on each slab.
 fn opening() -> Counter {
   var laid = Counter()
-  _ = laid.flick(Flick {
-    kind: :tide,
-    place: point(-125, -45),
-    throw: :roll,
-    strength: 0,
-    heading: 1.9,
-    turn: :counterclockwise,
-  })
-
-  _ = laid.flick(Flick { kind: :sol, place: point(106, 8), throw: :drop, strength: 100 })
-  _ = laid.flick(Flick { kind: :moon, place: point(0, 0), throw: :spin, strength: 0 })
+  for thrown in opening_flicks { _ = laid.flick(thrown) }
   if Window.matches_media("(prefers-reduced-motion: reduce)") { laid.advance(60_000) }
   _ = laid.take_events()
   laid
 }
 
 pub fn flick(thrown: Flick) {
-  if @counter.flick(thrown) is none {
-    toasts.show("The counter is full of moving coins. Slap one, or let one settle.")
+  match @counter.flick(thrown) {
+    some(id) => @trace = Trace(id)
+    none => toasts.show("The counter is full of moving coins. Slap one, or let one settle.")
   }
 }
 
@@ -78,6 +86,7 @@ fn pass(milliseconds: F64) {
   ticks = (@clock + milliseconds).floor() - @clock.floor()
   @clock += milliseconds
   @counter.advance(ticks.to_int_clamped(0))
+  if @counter.find(@trace.id) is some(coin) { @trace.note(coin) }
   events = @counter.take_events()
   Speaker.play(if @has_sound { Cue(@counter.coins, events, @pace) } else { Cue {} })
 }

@@ -12,7 +12,7 @@ import ./play
 import ./words
 
 // This is none until the stage has been measured.
-var camera: Camera? = none
+pub var camera: Camera? = none
 
 fn paint_countertop(canvas: HTMLCanvasElement) {
   pen = pen_of(canvas)

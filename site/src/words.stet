@@ -11,3 +11,7 @@ pub fn describe_all(coins: [Coin]) -> Text {
   if coins.is_empty() { return "The counter is empty." }
   coins.map(coin => "{describe(coin)}.").join(" ")
 }
+
+pub fn seconds(milliseconds: Int) -> Text { "{milliseconds / 1000}.{milliseconds % 1000 / 100} s" }
+
+expect [0, 999, 12_345].map(seconds) == ["0.0 s", "0.9 s", "12.3 s"]

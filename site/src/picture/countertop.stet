@@ -34,12 +34,13 @@ pub fn cut_slab(surface: Surface) -> Slab {
 
 pub fn draw(pen: Pen, camera: Camera, slabs: [Slab]) {
   draw_cabinet(pen, camera)
-  at_height(pen, camera, 0.0, () => {
-    for slab in slabs { draw_slab(pen, slab) }
-    etch_rosette(pen)
-  })
-
+  draw_slabs(pen, camera, slabs)
+  at_height(pen, camera, 0.0, () => etch_rosette(pen))
   draw_rail(pen, camera)
+}
+
+pub fn draw_slabs(pen: Pen, camera: Camera, slabs: [Slab]) {
+  at_height(pen, camera, 0.0, () => for slab in slabs { draw_slab(pen, slab) })
 }
 
 // Lets `draw` work in the counter's own millimeters, on a level sheet at this height.
