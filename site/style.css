@@ -57,6 +57,18 @@ main > header {
   gap: 1.25rem;
 }
 
+.below { margin-top: 3rem; }
+.below h2 { margin-bottom: 0.4rem; font-size: 1.4rem; }
+.book { margin-inline: 0.6%; }
+.book p { margin-bottom: 0.8rem; }
+.tally { color: var(--foreground); white-space: nowrap; }
+
+@media (max-width: 600px) {
+  main > header, .controls { justify-content: center; }
+  .hints { font-size: 0.78rem; gap: 0 1em; }
+  .tidying { margin-left: 0; }
+}
+
 @media (max-width: 960px) {
   .beside { grid-template-columns: minmax(0, 1fr); }
 }

@@ -1,4 +1,5 @@
 import widgets/toasts
+import ./book { Book }
 import ./controls { Controls, Keys }
 import ./loupe { Loupe }
 import ./speaker { BrowserSpeaker, Speaker }
@@ -18,7 +19,7 @@ view Page() {
       <div><Hints/><Stage/><Tray/><Controls/></div>
       <Loupe/>
     </div>
-    <Keys/>
+    <div class="beside below"><Book/><Keys/></div>
     <toasts.ToastList/>
   </main>
 }

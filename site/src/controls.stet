@@ -74,7 +74,7 @@ pub view Controls() {
 }
 
 pub view Keys() {
-  <section>
+  <section class="wide-only">
     <h2>"Keys"</h2>
     <shortcuts.Sheet commands={commands}/>
   </section>

@@ -1,5 +1,6 @@
 // The state of the counter, and the clock that moves it.
 import widgets/toasts
+import ./book
 import ./rules/coin { Flick }
 import ./rules/counter { Counter }
 import ./rules/plane { point }
@@ -89,4 +90,8 @@ fn pass(milliseconds: F64) {
   if @counter.find(@trace.id) is some(coin) { @trace.note(coin) }
   events = @counter.take_events()
   Speaker.play(if @has_sound { Cue(@counter.coins, events, @pace) } else { Cue {} })
+  for event in events {
+    is_visitors = event.coin.id >= opening_flicks.size
+    if is_visitors and event.is_ending() { book.enter(event) }
+  }
 }

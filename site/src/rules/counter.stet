@@ -21,6 +21,8 @@ pub type Cause = flicked | hit_rail(F64) | hit_coin(F64) | came_to_rest | slappe
 // Something that happened, and the coin as it was just afterward.
 pub data Event { cause: Cause, coin: Coin }
 
+pub fn Event.is_ending(self) -> Bool { @cause is :came_to_rest | :slapped }
+
 pub type Counter { pub readonly coins: List<Coin>, next_id: Int, events: List<Event> }
   claim @coins.size <= capacity
 

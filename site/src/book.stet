@@ -1,0 +1,47 @@
+// The ledger, as it's kept in the browser and shown in the page.
+import fields
+import storage
+import extra/data_table
+import ./rules/counter { Event }
+import ./rules/currency { Kind }
+import ./rules/ledger { Ledger }
+import ./rules/surface { Surface }
+import ./words
+
+live saved = storage.slot("ledger", Ledger {})
+
+pub fn enter(event: Event) { @saved.change(it => it.enter(event)) }
+
+pub data Row { coin: Text, wood: Text, glass: Text, stone: Text }
+pub Row is fields.Fields
+
+fn row_of(ledger: Ledger, kind: Kind) -> Row {
+  Row {
+    coin: kind.label,
+    wood: time_of(ledger, kind, :wood),
+    glass: time_of(ledger, kind, :glass),
+    stone: time_of(ledger, kind, :stone),
+  }
+}
+
+fn time_of(ledger: Ledger, kind: Kind, surface: Surface) -> Text {
+  ledger.longest(kind, surface).map(words.seconds) else "–"
+}
+
+pub view Book() {
+  live columns = [data_table.column("coin", "Coin", sortable: false)] + Surface.all.map(surface => {
+    data_table.column(surface.name, surface.label, sortable: false, numeric: true)
+  })
+
+  live rows = Kind.all.map(kind => row_of(@saved.value, kind))
+  live table = data_table.table(@rows, row => row.coin, @columns)
+
+  <section class="book">
+    <h2>"Your ledger"</h2>
+    <p class="muted">
+      "The longest that each coin has run without a slap, by the slab where it stopped. So far: "
+      <b class="tally">"{@saved.value.heads} heads, {@saved.value.tails} tails"</b>"."
+    </p>
+    <data_table.Table table={@table} label="Longest runs" cards={false}/>
+  </section>
+}
