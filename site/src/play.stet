@@ -1,6 +1,7 @@
 // The state of the counter, and the clock that moves it.
 import widgets/toasts
 import ./book
+import ./picture/marks { Marks }
 import ./rules/coin { Flick }
 import ./rules/counter { Counter }
 import ./rules/plane { point }
@@ -29,12 +30,13 @@ const opening_flicks: List<Flick> = [
 ]
 
 pub var counter = opening()
+pub var marks = Marks()
 
 // This follows the coin that was flicked last.
 pub var trace = Trace(opening_flicks.size - 1)
 
 // The milliseconds that have passed on the counter.
-pub var clock = 0.0
+var clock = 0.0
 var last_stir = 0.0
 
 pub var has_sound = true
@@ -89,6 +91,7 @@ fn pass(milliseconds: F64) {
   @counter.advance(ticks.to_int_clamped(0))
   if @counter.find(@trace.id) is some(coin) { @trace.note(coin) }
   events = @counter.take_events()
+  @marks.update(@clock, @counter.coins, events)
   Speaker.play(if @has_sound { Cue(@counter.coins, events, @pace) } else { Cue {} })
   for event in events {
     is_visitors = event.coin.id >= opening_flicks.size

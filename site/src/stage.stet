@@ -24,12 +24,14 @@ fn paint_countertop(canvas: HTMLCanvasElement) {
 }
 
 task paint_coins {
-  restart on @camera, play.counter, play.clock, hand.grips
+  restart on @camera, play.counter, play.marks, hand.grips
 
   fitted = @camera else return
   pen = pen_of(document.element("canvas#coins"))
   _ = start_picture(pen)
+  play.marks.draw_tracks(pen, fitted)
   scene.draw_coins(pen, fitted, play.counter.coins, artwork.faces, play.pace)
+  play.marks.draw_ripples(pen, fitted, play.counter.coins)
   for _, grip in hand.grips { aim.draw(pen, fitted, grip.flick(), artwork.faces) }
 }
 

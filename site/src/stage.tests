@@ -1,5 +1,5 @@
 import test_tabs { css, open_tab, wait }
-import ./helpers { color_over, described, open_counter }
+import ./helpers { color_over, described, open_counter, point_over }
 
 with test_tabs
 
@@ -32,4 +32,21 @@ test "the opening coins come to rest by themselves, and are drawn where they lie
 test "nothing moves by itself for someone who has asked for less motion" {
   tab = open_counter()
   expect described(tab) == "Tide, heads on wood. Sol, heads on stone. Moon, heads on glass."
+}
+
+test "a rolling coin leaves a track, which fades" {
+  tab = open_counter()
+  tab.press("c")
+  point_over(tab, -100, 0)
+  tab.pointer_down()
+  point_over(tab, 0, 0)
+  tab.pointer_up()
+  wait(600ms)
+  tab.press("c")
+
+  // It curves to one side or the other, so look right across its path.
+  across = List.filled_by(41, i => F64(i) - 20.0)
+  expect across.any(y => color_over(tab, -80, y).a > 0)
+  wait(2s)
+  expect across.all(y => color_over(tab, -80, y).a == 0)
 }

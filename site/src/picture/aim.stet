@@ -7,10 +7,9 @@ import ../rules/counter { Counter }
 import ./camera { Camera }
 import ./countertop { at_height }
 import ./mint { Faces }
-import ./pen { Pen, briefly, start_circle }
+import ./pen { Pen, chalk, start_circle, write }
 import ./solid
 
-const chalk = "#fff3d1"
 const path_dots = 26
 const ticks_between_dots = 35
 
@@ -59,12 +58,5 @@ fn draw_gauge(pen: Pen, coin: Coin, wound: F64, start: F64) {
 // The caption goes above the coin, where a finger doesn't hide it.
 fn draw_caption(pen: Pen, camera: Camera, coin: Coin, caption: Str) {
   above = camera.pixel(camera.spot(coin.place) + vec3(0.0, 0.0, 2.7 * coin.radius() + 3.0))
-  briefly(pen, () => {
-    pen.font = "600 14px system-ui, sans-serif"
-    pen.text_align = :center
-    pen.fill_style = chalk
-    pen.shadow_color = "black"
-    pen.shadow_blur = 5
-    pen.fill_text(caption, above.x, max(above.y, 13.0))
-  })
+  write(pen, caption, above)
 }

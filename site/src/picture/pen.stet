@@ -5,6 +5,8 @@ import ../rules/plane { Point, point }
 
 pub type Pen = CanvasRenderingContext2D
 
+pub const chalk = "#fff3d1"
+
 // Each channel runs from 0 to 255.
 pub data Color { r: F64, g: F64, b: F64 }
 pub Color is vector
@@ -70,4 +72,16 @@ pub fn gradient_between(pen: Pen, from: Point, to: Point) -> CanvasGradient {
 pub fn start_circle(pen: Pen, center: Point, radius: F64) {
   pen.begin_path()
   pen.arc(center.x, center.y, radius, 0, tau)
+}
+
+// Writes a caption that's centered above a pixel, and kept below the top of the picture.
+pub fn write(pen: Pen, caption: Str, at: Point) {
+  briefly(pen, () => {
+    pen.font = "600 14px system-ui, sans-serif"
+    pen.text_align = :center
+    pen.fill_style = chalk
+    pen.shadow_color = "black"
+    pen.shadow_blur = 5
+    pen.fill_text(caption, at.x, max(at.y, 13.0))
+  })
 }

@@ -28,16 +28,21 @@ pub fn draw_coins(pen: Pen, camera: Camera, coins: [Coin], faces: Faces, pace: F
     sweep = tau * coin.motion.laps_a_second() * pace * exposure
     if coin.is_moving() {
       solid.draw_blur(pen, camera, coin, sweep / 2.0)
-      draw_tail(pen, camera, coin, sweep)
+      draw_tail(pen, camera, coin, sweep, 1.0)
     }
 
     solid.draw(pen, camera, coin, faces)
-    if coin.is_moving() { draw_spark(pen, camera, coin, sweep) }
+
+    // The spark and a hint of its tail show through the coin, so that they're never lost behind it.
+    if coin.is_moving() {
+      draw_tail(pen, camera, coin, sweep, 0.3)
+      draw_spark(pen, camera, coin, sweep)
+    }
   }
 }
 
 // The tail grows as the contact point speeds up, until it closes into a ring.
-fn draw_tail(pen: Pen, camera: Camera, coin: Coin, sweep: F64) {
+fn draw_tail(pen: Pen, camera: Camera, coin: Coin, sweep: F64, strength: F64) {
   arc = min(sweep, tau)
   at_height(pen, camera, 0.0, () => {
     pen.translate(coin.place.x, coin.place.y)
@@ -51,7 +56,7 @@ fn draw_tail(pen: Pen, camera: Camera, coin: Coin, sweep: F64) {
     pen.arc(0, 0, coin.radius() * coin.tilt().cos(), 0, arc)
     for (width, opacity) in [(7.0, 0.12), (4.5, 0.2), (2.0, 0.9)] {
       pen.line_width = width
-      pen.global_alpha = opacity
+      pen.global_alpha = opacity * strength
       pen.stroke()
     }
   })

@@ -18,9 +18,12 @@ pub fn Ledger.longest(self, kind: Kind, surface: Surface) -> Int? {
 // A coin that's slapped shows a face, but only one that's left alone can set a record.
 pub fn Ledger.enter(edit self, event: Event) {
   claim if event.cause != :came_to_rest { @records == old @records }
+
   // No record is ever lost or shortened.
   claim every i, was in old @records {
-    @records.get(i) is some(now) and now.kind == was.kind and now.surface == was.surface
+    @records.get(i) is some(now)
+      and now.kind == was.kind
+      and now.surface == was.surface
       and now.milliseconds >= was.milliseconds
   }
 
