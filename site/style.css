@@ -21,7 +21,7 @@ main {
 }
 
 h1, h2 { font-family: var(--font-heading); font-weight: 400; color: var(--brass); }
-h1 { font-size: clamp(1.25rem, 3vw, 2.1rem); letter-spacing: 0.01em; }
+h1 { font-size: clamp(1.25rem, 3vw, 2.1rem); letter-spacing: 0.01em; margin: 0; }
 
 .hints {
   display: flex;
@@ -48,6 +48,9 @@ main > header {
 
 .switches { --gap: 1.4rem; }
 
+/* It keeps its room, so that the counter doesn't shift under the first press. */
+.switches .done { visibility: hidden; }
+
 .controls { --gap: 0.5rem; margin: 1rem 0.6% 0; }
 .tidying { margin-left: auto; }
 
@@ -59,7 +62,7 @@ main > header {
 
 .below { margin-top: 3rem; }
 .below h2 { margin-bottom: 0.4rem; font-size: 1.4rem; }
-.book { margin-inline: 0.6%; }
+.book { --background: #120d0a; --card: #120d0a; margin-inline: 0.6%; }
 .book p { margin-bottom: 0.8rem; }
 .tally { color: var(--foreground); white-space: nowrap; }
 

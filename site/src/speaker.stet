@@ -19,6 +19,7 @@ var audio: AudioContext? = none
 var waiting: Cue? = none
 var is_connected = false
 pub var is_unavailable = false
+pub live is_asleep = @audio is none and not @is_unavailable
 
 // A browser allows sound only after a click or a key press, and may suspend it again later.
 task wake_on_input {
@@ -39,7 +40,8 @@ action wake() {
   context = @audio else AudioContext()
   @audio = context
   if context.state != :running {
-    await context.resume() catch _ { @is_unavailable = true }
+    // A phone may refuse during a call, and the next press tries again.
+    await context.resume() catch _ { return }
   }
 }
 
