@@ -4,7 +4,9 @@ import ./speaker
 
 pub view Switches() {
   <div class="row switches">
-    <small class="muted wide-only" class.done={not speaker.is_asleep}>"Sound starts at your first touch."</small>
+    <small class="muted wide-only" class.done={not speaker.is_asleep}>
+      "Sound starts at your first touch."
+    </small>
     <label>
       <input
         type="checkbox"

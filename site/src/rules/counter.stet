@@ -74,19 +74,25 @@ pub fn Counter.slap(edit self, id: Int) {
 
 pub fn Counter.pick_up(edit self, id: Int) { @coins.retain(coin => coin.id != id) }
 
-// Whether these are the same coins, the same way up, and each has lost `fall` of its tilt or all.
+// Whether these are the same coins, the same way up and no faster, and each is either flat or has
+// lost at least `fall` of its tilt.
 spec fn have_fallen(before: [Coin], after: [Coin], fall: Int) -> Bool {
   after.size == before.size and every i in 0..before.size {
     after[i].id == before[i].id
       and after[i].kind == before[i].kind
       and after[i].top == before[i].top
+      and after[i].motion.speed <= before[i].motion.speed
       and after[i].motion.tilt <= max(0, before[i].motion.tilt - fall)
   }
 }
 
 pub fn Counter.advance(edit self, ticks: Size) {
   claim terminates
+  claim never panics
   claim have_fallen(old @coins, @coins, ticks * least_fall)
+
+  // No knock sends a coin back to an earlier state, so a flat coin stays flat.
+  claim every i, coin in old @coins { Int(@coins[i].state()) >= Int(coin.state()) }
 
   // However they collide, coins that are left alone for a minute all lie showing one face.
   claim if ticks >= 60_000 {
@@ -122,6 +128,8 @@ fn Counter.part_coins(edit self) {
 
 // Each coin keeps clear the circle that it will cover once it's flat.
 fn Counter.part(edit self, first: Size, second: Size) {
+  require first < second < @coins.size
+
   claim have_fallen(old @coins, @coins, 0)
 
   apart = @coins[first].place - @coins[second].place

@@ -52,6 +52,8 @@ pub type Motion {
 }
   // A flat coin is perfectly still, and no other coin is.
   claim if @tilt == 0 { @speed == 0 and @whirl == 0 } else { @whirl > 0 }
+  // The whirl can creep up only as fast as the tilt runs out, so it never overflows.
+  claim @whirl + @tilt <= 100_000 * lap_a_second
 
 pub fn Motion.state(self) -> State {
   claim (result == :flat) == (@tilt == 0)
