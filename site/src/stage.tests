@@ -1,5 +1,7 @@
+import math { tau }
 import test_tabs { css, open_tab, wait }
 import ./helpers { color_over, described, open_counter, point_over }
+import ./rules/plane { point, toward }
 
 with test_tabs
 
@@ -49,4 +51,19 @@ test "a rolling coin leaves a track, which fades" {
   expect across.any(y => color_over(tab, -80, y).a > 0)
   wait(2s)
   expect across.all(y => color_over(tab, -80, y).a == 0)
+}
+
+test "a Sol that's said to show heads is drawn with its sixteen rays" {
+  tab = open_counter()
+  expect described(tab).contains("Sol, heads on stone")
+
+  // This goes round its top face, and sums what repeats sixteen times, however it has turned.
+  var rays = point(0, 0)
+  for i in 0..48 {
+    angle = tau * F64(i) / 48.0
+    at = point(106, 6.1) + toward(angle) * 7.5
+    rays += toward(16.0 * angle) * F64(color_over(tab, at.x, at.y).g) / 48.0
+  }
+
+  expect rays.length() > 7.0
 }

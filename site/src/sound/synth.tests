@@ -158,3 +158,15 @@ test "a counterful of colliding coins never clips, at any sample rate" {
   sound = studio.record(200)
   expect sound.all(sample => sample.abs() < 1.0) and loudness(sound) > 0.05
 }
+
+test "the knock of the wood stops when a coin rolls onto the glass" {
+  var studio = studio_with(:compass, :wood, throw: :roll)
+  _ = studio.counter.take_events()
+  on_wood = studio.record(10)
+  _ = studio.record(4)
+  on_glass = studio.record(10)
+  expect studio.counter.coins[0].surface() == :glass
+  knock = [175.0, 180.0, 185.0, 190.0, 195.0]
+  expect knock.sum(hertz => strength_at(on_wood, hertz))
+    > 5.0 * knock.sum(hertz => strength_at(on_glass, hertz))
+}
