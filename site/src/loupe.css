@@ -7,7 +7,7 @@
   background: #0d0907b0;
 }
 
-canvas { flex: 1 0 11rem; width: 100%; height: 11rem; min-height: 0; max-height: 17rem; }
+canvas { flex: 1 0 11rem; width: 100%; height: 11rem; min-height: 0; max-height: 17rem; background: #2c1a10; }
 .readings { padding: 0.9rem 1rem 0.6rem; }
 .history { margin-block: auto; padding: 0.4rem 0.8rem 0.9rem; }
 .history small { padding-left: 0.2rem; font-size: 0.75rem; color: var(--muted-foreground); }
