@@ -25,6 +25,10 @@ pub fn Event.is_ending(self) -> Bool { @cause is :came_to_rest | :slapped }
 
 pub type Counter { pub readonly coins: List<Coin>, next_id: Int, events: List<Event> }
   claim @coins.size <= capacity
+  // No two coins share an id, so a slap or a whir belongs to just one.
+  claim every later, coin in @coins {
+    coin.id < @next_id and every earlier in 0..later { @coins[earlier].id < coin.id }
+  }
 
 pub fn Counter.new() -> Counter { Counter { coins: [], next_id: 0, events: [] } }
 
