@@ -85,7 +85,7 @@ test "a tap is heard each time that the contact point passes the front, at eithe
   var studio = studio_with(:compass, :stone, turn: each(Turn.all))
   studio.pace = 1.0 / F64(slowness)
 
-  // In this time the coin goes from 7 laps a second to over 30.
+  // In this time the coin goes from 7 laps a second to 25.
   passes = passes_of(studio.counter.coins[0], 4500)
   taps = taps_in(studio.record(225 * slowness))
   expect taps.size == passes.size and taps.size > 55
