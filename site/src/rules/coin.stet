@@ -43,6 +43,11 @@ pub type Coin {
 pub fn Coin.new(id: Int, flick: Flick) -> Coin {
   claim result.id == id and result.kind == flick.kind and result.top == flick.top
   claim result.is_moving()
+  claim result.age == 0 and result.motion.turn == flick.turn
+  claim result.motion
+    == Motion(flick.throw, flick.strength, flick.kind.radius, result.motion.contact, flick.turn)
+  claim identical(result.heading, flick.heading)
+  claim identical(result.place, within_rails(flick.place, result.radius()))
 
   Flick { kind, throw, strength, heading, turn, top, .. } = flick
   motion = Motion(throw, strength, kind.radius, contact_for(heading, turn), turn)

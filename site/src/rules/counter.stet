@@ -29,6 +29,8 @@ pub type Counter { pub readonly coins: List<Coin>, next_id: Int, events: List<Ev
   claim every later, coin in @coins {
     coin.id < @next_id and every earlier in 0..later { @coins[earlier].id < coin.id }
   }
+  // Nor does a coin get the id of one that has gone.
+  claim every method { @next_id >= old @next_id }
 
 pub fn Counter.new() -> Counter { Counter { coins: [], next_id: 0, events: [] } }
 
@@ -48,6 +50,22 @@ pub fn Counter.flick(edit self, flick: Flick) -> Int? {
     if coin.is_moving() {
       any kept in @coins { identical(kept, coin) }
     }
+  }
+
+  claim if result is none { identical(self, old self) }
+
+  // The new coin is the last on the counter, just as it was flicked, and its id hasn't been used.
+  claim if result is some(id) {
+    id == old @next_id
+      and identical(@coins.last(), some(Coin(id, flick)))
+      and identical(@events, old @events + [Event { cause: :flicked, coin: Coin(id, flick) }])
+  }
+
+  // While there's room, every other coin stays as it is. Otherwise just the oldest flat one goes.
+  claim if old @coins.size < capacity { identical(@coins[..@coins.size - 1], old @coins) }
+  claim if old @coins.size == capacity
+      and old @coins.find_where(coin => coin.motion.tilt == 0) is some(oldest) {
+    identical(@coins[..@coins.size - 1], (old @coins)[..oldest] + (old @coins)[oldest + 1..])
   }
 
   if @coins.size == capacity {
@@ -76,7 +94,14 @@ pub fn Counter.slap(edit self, id: Int) {
   }
 }
 
-pub fn Counter.pick_up(edit self, id: Int) { @coins.retain(coin => coin.id != id) }
+pub fn Counter.pick_up(edit self, id: Int) {
+  // That coin goes, and the others stay as they are. It makes no sound and no entry in the ledger.
+  claim identical(@coins, old @coins.filter(coin => coin.id != id))
+  claim @find(id) is none
+  claim identical(@events, old @events)
+
+  @coins.retain(coin => coin.id != id)
+}
 
 // Whether these are the same coins, the same way up and no faster, and each is either flat or has
 // lost at least `fall` of its tilt.

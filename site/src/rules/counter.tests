@@ -54,6 +54,25 @@ test "a full counter gives up its oldest flat coin, and never a moving one" {
   expect counter.coins.map(coin => coin.id) == [0, 1, 2, 4, 5, 6, 7, 8, 9, 10, 11, 12]
 }
 
+test "a flick puts its coin down as it was thrown, and leaves a flat one while there's room" {
+  var counter = counter_with([drop_at(0, 0)])
+  counter.slap(0)
+  flick = Flick { ..roll_right_from(-90), heading: 2.0, turn: :counterclockwise, top: :tails }
+  expect counter.flick(flick) == 1
+  [flat, coin] = counter.coins else panic("there are two")
+  expect flat.showing() == :heads
+  expect (coin.kind, coin.top, coin.state()) == (:moon, :tails, :rolling)
+  expect (coin.place, coin.heading, coin.motion.turn) == (point(-90, 0), 2.0, :counterclockwise)
+  expect coin.motion.millimeters_a_second() == 340.0
+}
+
+test "picking up a coin takes only that one, and its id isn't used again" {
+  var counter = counter_with(List.filled(3, drop_at(0, 0)))
+  for id in [2, 2, 7, 0] { counter.pick_up(id) }
+  expect counter.coins.map(coin => coin.id) == [1] and causes(edit counter).is_empty()
+  expect counter.flick(drop_at(0, 0)) == 3
+}
+
 fn expect_tidy(counter: Counter) {
   expect counter.is_still()
   for i, coin in counter.coins {
