@@ -1,7 +1,7 @@
 // The money changer's book of how the visitor's coins have ended.
 import json { Json }
 import ./counter { Event }
-import ./currency { Kind }
+import ./currency { Face, Kind }
 import ./surface { Surface }
 
 pub data Record { kind: Kind, surface: Surface, milliseconds: Int }
@@ -12,7 +12,16 @@ pub Ledger is Json
 
 // The longest that a coin of this kind has run before it came to rest on this slab.
 pub fn Ledger.longest(self, kind: Kind, surface: Surface) -> Int? {
+  claim match result {
+    some(milliseconds) => @records.has(Record { kind, surface, milliseconds })
+    none => every record in @records { record.kind != kind or record.surface != surface }
+  }
+
   @records.first_where(record => record.kind == kind and record.surface == surface)?.milliseconds
+}
+
+spec fn tally(event: Event, face: Face) -> Int {
+  if event.cause is :came_to_rest | :slapped and event.coin.top == face { 1 } else { 0 }
 }
 
 // A coin that's slapped shows a face, but only one that's left alone can set a record.
@@ -25,6 +34,22 @@ pub fn Ledger.enter(edit self, event: Event) {
       and now.kind == was.kind
       and now.surface == was.surface
       and now.milliseconds >= was.milliseconds
+  }
+
+  // An ending adds exactly one to the tally of its face, and nothing else adds to either.
+  claim @heads == min(old @heads + tally(event, :heads), u32.max_value())
+  claim @tails == min(old @tails + tally(event, :tails), u32.max_value())
+
+  // A coin that comes to rest sets the record for its own kind and slab, unless that was longer.
+  claim every kind: Kind, surface: Surface {
+    was = old @longest(kind, surface)
+    if event.cause == :came_to_rest
+        and event.coin.kind == kind
+        and event.coin.surface() == surface {
+      @longest(kind, surface) == max(was else event.coin.age, event.coin.age)
+    } else {
+      @longest(kind, surface) == was
+    }
   }
 
   if not event.is_ending() { return }
