@@ -39,7 +39,52 @@ pub fn Counter.find(self, id: Int) -> Coin? { @coins.first_where(coin => coin.id
 pub fn Counter.is_still(self) -> Bool { @coins.all(coin => not coin.is_moving()) }
 
 // Returns what has happened since it was last called.
-pub fn Counter.take_events(edit self) -> List<Event> { replace(edit @events, []) }
+pub fn Counter.take_events(edit self) -> List<Event> {
+  claim identical(result, old @events) and @events.is_empty()
+  claim identical(@coins, old @coins)
+
+  replace(edit @events, [])
+}
+
+spec fn endings(events: [Event], id: Int) -> Int {
+  events.count(event => event.cause is :came_to_rest | :slapped and event.coin.id == id)
+}
+
+// Whether each coin that has stopped has exactly one new ending, and there are no others. A flat
+// coin never moves again, so no coin ends twice.
+spec fn has_one_ending_each(before: Counter, after: Counter) -> Bool {
+  after.coins.size == before.coins.size
+    and every i, coin in before.coins {
+      has_stopped = coin.motion.tilt > 0 and after.coins[i].motion.tilt == 0
+      endings(after.events, coin.id) == endings(before.events, coin.id) + Int(has_stopped)
+    }
+    and every id: Int {
+      if before.coins.all(coin => coin.id != id) {
+        endings(after.events, id) == endings(before.events, id)
+      }
+    }
+}
+
+// Whether the earlier events are kept, and each new ending has this cause and its coin's own kind,
+// face and time.
+spec fn has_true_endings(before: Counter, after: Counter, cause: Cause) -> Bool {
+  keeps_events(before, after) and every at in before.events.size..after.events.size {
+    Event { cause: reported, coin: ended } = after.events[at]
+    if reported is :came_to_rest | :slapped {
+      reported == cause and every coin in after.coins {
+        if coin.id == ended.id {
+          coin.motion.tilt == 0
+            and (ended.kind, ended.top, ended.age) == (coin.kind, coin.top, coin.age)
+        }
+      }
+    }
+  }
+}
+
+spec fn keeps_events(before: Counter, after: Counter) -> Bool {
+  after.events.size >= before.events.size
+    and identical(after.events[..before.events.size], before.events)
+}
 
 // Returns the new coin's id. On a full counter the oldest flat coin goes back to the tray to make
 // room, and if they're all moving, the flick is refused.
@@ -86,6 +131,9 @@ pub fn Counter.slap(edit self, id: Int) {
     if coin.id == id { @coins[i].showing() == coin.top } else { identical(@coins[i], coin) }
   }
 
+  claim has_one_ending_each(old self, self)
+  claim has_true_endings(old self, self, :slapped)
+
   for edit coin in @coins {
     if coin.id == id and coin.is_moving() {
       coin.slap()
@@ -128,8 +176,13 @@ pub fn Counter.advance(edit self, ticks: Size) {
     every i, coin in old @coins { @coins[i].showing() == coin.top }
   }
 
+  claim has_one_ending_each(old self, self)
+  claim has_true_endings(old self, self, :came_to_rest)
+
   for done in 0..ticks {
     invariant have_fallen(old @coins, @coins, done * least_fall)
+    invariant has_one_ending_each(old self, self)
+    invariant has_true_endings(old self, self, :came_to_rest)
 
     @move_coins()
     @part_coins()
@@ -139,6 +192,9 @@ pub fn Counter.advance(edit self, ticks: Size) {
 
 fn Counter.move_coins(edit self) {
   claim have_fallen(old @coins, @coins, least_fall)
+  claim every i, coin in old @coins { @coins[i].age == coin.age + Int(coin.is_moving()) }
+  claim has_one_ending_each(old self, self)
+  claim has_true_endings(old self, self, :came_to_rest)
 
   for edit coin in @coins {
     if not coin.is_moving() { continue }
@@ -147,8 +203,21 @@ fn Counter.move_coins(edit self) {
   }
 }
 
+// Knocks take no time, and end no coin.
+spec fn are_only_knocked(before: Counter, after: Counter) -> Bool {
+  after.coins.size == before.coins.size
+    and every i, coin in before.coins {
+      after.coins[i].age == coin.age and after.coins[i].motion.tilt == coin.motion.tilt
+    }
+    and keeps_events(before, after)
+    and every at in before.events.size..after.events.size {
+      after.events[at].cause is :hit_coin(_) | :hit_rail(_)
+    }
+}
+
 fn Counter.part_coins(edit self) {
   claim have_fallen(old @coins, @coins, 0)
+  claim are_only_knocked(old self, self)
 
   for later in 0..@coins.size {
     for earlier in 0..later { @part(earlier, later) }
@@ -160,6 +229,7 @@ fn Counter.part(edit self, first: Size, second: Size) {
   require first < second < @coins.size
 
   claim have_fallen(old @coins, @coins, 0)
+  claim are_only_knocked(old self, self)
 
   apart = @coins[first].place - @coins[second].place
   overlap = @coins[first].radius() + @coins[second].radius() - apart.length()
@@ -176,6 +246,7 @@ fn Counter.part(edit self, first: Size, second: Size) {
 
 fn Counter.keep_within_rails(edit self) {
   claim have_fallen(old @coins, @coins, 0)
+  claim are_only_knocked(old self, self)
 
   for edit coin in @coins {
     inward = within_rails(coin.place, coin.radius()) - coin.place
