@@ -1,7 +1,7 @@
 // A coin on the counter, which is a motion with a place, a kind and two faces.
 import math { pi, tau }
 import ./currency { Face, Kind }
-import ./motion { Drag, Motion, Percent, State, Throw, Turn, least_fall, upright }
+import ./motion { Drag, Motion, Percent, State, Throw, Turn, full_lap, least_fall, upright }
 import ./plane { Point, angle_of, bearing_of, radians, toward }
 import ./surface { Surface, within_rails }
 
@@ -22,6 +22,10 @@ pub data Flick {
   top: Face = :heads,
 }
 
+// What the proofs remember of a coin: its whirl in each millisecond so far, and how many knocks
+// have swung it round as it rolled.
+spec data History { whirls: List<Int>, swings: Int }
+
 pub type Coin {
   pub readonly id: Int,
   pub readonly kind: Kind,
@@ -35,10 +39,27 @@ pub type Coin {
   pub readonly heading: F64,
   // How far the contact point has traveled round the coin's own rim, in radians.
   pub readonly rolled: F64,
+  history: ProofOnly<History> = proof_only(History { whirls: [], swings: 0 }),
 }
   // Time costs a moving coin its tilt, so no coin ever moves for more than a minute.
   claim if @motion.tilt > 0 { @motion.tilt + @age * least_fall <= upright }
   claim 0 <= @age <= ticks_a_minute
+  claim @history.whirls.size == @age
+  claim if @age > 0 and @motion.tilt > 0 { @history.whirls.last() == @motion.whirl }
+
+// Whether the contact point has gone round by just the whirl of each millisecond in between. Only a
+// knock can move it otherwise, and only if the coin is rolling.
+pub spec fn has_whirled(before: Coin, after: Coin) -> Bool {
+  swept = after.history.whirls.sum() - before.history.whirls.sum()
+  after.motion.turn == before.motion.turn
+    and before.history.whirls.is_prefix_of(after.history.whirls)
+    and if after.history.swings == before.history.swings {
+      after.motion.contact
+        == (before.motion.contact + before.motion.turn.sign * swept).floor_mod(full_lap)
+    } else {
+      after.history.swings > before.history.swings and before.state() == :rolling
+    }
+}
 
 pub fn Coin.new(id: Int, flick: Flick) -> Coin {
   claim result.id == id and result.kind == flick.kind and result.top == flick.top
@@ -94,6 +115,7 @@ fn drag_on(surface: Surface, kind: Kind) -> Drag {
 pub fn Coin.tick(edit self) {
   claim @id == old @id and @kind == old @kind and @top == old @top
   claim @motion.tilt <= max(0, old @motion.tilt - least_fall)
+  claim has_whirled(old self, self) and @history.swings == old @history.swings
 
   if not @is_moving() { return }
   turning = if @state() == :spinning { wander } else { @motion.laps_a_second() * tau }
@@ -103,6 +125,7 @@ pub fn Coin.tick(edit self) {
   drag = drag_on(@surface(), @kind)
   @motion.tick(@kind.radius, drag)
   @age += 1
+  @history = proof_only(History { ..@history, whirls: @history.whirls + [@motion.whirl] })
 }
 
 pub fn Coin.slide(edit self, by: Point) {
@@ -116,6 +139,7 @@ pub fn Coin.slide(edit self, by: Point) {
 pub fn Coin.bounce(edit self, normal: Point) -> F64 {
   claim @id == old @id and @kind == old @kind and @top == old @top
   claim @motion.tilt == old @motion.tilt
+  claim has_whirled(old self, self)
 
   direction = toward(@heading)
   squareness = -direction.dot(normal)
@@ -124,7 +148,9 @@ pub fn Coin.bounce(edit self, normal: Point) -> F64 {
   @heading = angle_of(direction + normal * (2.0 * squareness))
 
   // Only a rolling coin has to face the way that it's going.
-  contact = if @state() == :rolling { contact_for(@heading, @motion.turn) } else { @motion.contact }
+  is_swung = @state() == :rolling
+  contact = if is_swung { contact_for(@heading, @motion.turn) } else { @motion.contact }
+  @history = proof_only(History { ..@history, swings: @history.swings + Int(is_swung) })
   @motion.knock(contact, (squareness * 100.0).to_int_clamped(0, 100))
   impact
 }

@@ -1,5 +1,5 @@
 // All the coins that are out of the tray, and what happens when they meet each other or a rail.
-import ./coin { Coin, Flick }
+import ./coin { Coin, Flick, has_whirled }
 import ./motion { least_fall }
 import ./plane { Point, point }
 import ./surface { Surface, within_rails }
@@ -163,10 +163,25 @@ spec fn have_fallen(before: [Coin], after: [Coin], fall: Int) -> Bool {
   }
 }
 
+// Whether each coin that's still moving has had all of this time, with its contact point going
+// round at its whirl, and faster for every millisecond that it has been settling.
+spec fn have_whirled(before: [Coin], after: [Coin], ticks: Int) -> Bool {
+  after.size == before.size and every i in 0..before.size {
+    has_whirled(before[i], after[i])
+      and if after[i].is_moving() {
+        after[i].age == before[i].age + ticks
+          and if before[i].state() == :settling {
+            after[i].motion.whirl >= before[i].motion.whirl + ticks
+          }
+      }
+  }
+}
+
 pub fn Counter.advance(edit self, ticks: Size) {
   claim terminates
   claim never panics
   claim have_fallen(old @coins, @coins, ticks * least_fall)
+  claim have_whirled(old @coins, @coins, ticks)
 
   // No knock sends a coin back to an earlier state, so a flat coin stays flat.
   claim every i, coin in old @coins { Int(@coins[i].state()) >= Int(coin.state()) }
@@ -181,6 +196,7 @@ pub fn Counter.advance(edit self, ticks: Size) {
 
   for done in 0..ticks {
     invariant have_fallen(old @coins, @coins, done * least_fall)
+    invariant have_whirled(old @coins, @coins, done)
     invariant has_one_ending_each(old self, self)
     invariant has_true_endings(old self, self, :came_to_rest)
 
@@ -192,6 +208,7 @@ pub fn Counter.advance(edit self, ticks: Size) {
 
 fn Counter.move_coins(edit self) {
   claim have_fallen(old @coins, @coins, least_fall)
+  claim have_whirled(old @coins, @coins, 1)
   claim every i, coin in old @coins { @coins[i].age == coin.age + Int(coin.is_moving()) }
   claim has_one_ending_each(old self, self)
   claim has_true_endings(old self, self, :came_to_rest)
@@ -209,6 +226,7 @@ spec fn are_only_knocked(before: Counter, after: Counter) -> Bool {
     and every i, coin in before.coins {
       after.coins[i].age == coin.age and after.coins[i].motion.tilt == coin.motion.tilt
     }
+    and have_whirled(before.coins, after.coins, 0)
     and keeps_events(before, after)
     and every at in before.events.size..after.events.size {
       after.events[at].cause is :hit_coin(_) | :hit_rail(_)
