@@ -3,7 +3,7 @@ import widgets/toasts
 import ./book
 import ./picture/marks { Marks }
 import ./rules/coin { Flick }
-import ./rules/counter { Counter }
+import ./rules/counter { Counter, shortest_fall_time }
 import ./rules/plane { point }
 import ./rules/trace { Trace }
 import ./sound/cue { Cue }
@@ -11,6 +11,9 @@ import ./speaker { Speaker }
 
 // A hidden tab gets no frames, so a longer gap than this is taken as a pause.
 const longest_frame = 250.0
+
+// However slow the frames are, a coin is seen to settle before it lies flat.
+expect longest_frame < F64(shortest_fall_time)
 
 // Frames go on for this many milliseconds after the last coin stops, and then the page idles.
 const afterglow = 2500.0

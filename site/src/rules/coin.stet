@@ -1,7 +1,9 @@
 // A coin on the counter, which is a motion with a place, a kind and two faces.
 import math { pi, tau }
 import ./currency { Face, Kind }
-import ./motion { Drag, Motion, Percent, State, Throw, Turn, full_lap, least_fall, upright }
+import ./motion {
+  Drag, Motion, Percent, State, Throw, Turn, full_lap, greatest_fall, least_fall, upright,
+}
 import ./plane { Point, angle_of, bearing_of, radians, toward }
 import ./surface { Surface, within_rails }
 
@@ -108,13 +110,15 @@ pub fn Coin.face_rate(self) -> F64 { (@motion.laps_a_second() - @rim_rate()).abs
 
 // A small, soft or rough coin loses its tilt sooner.
 fn drag_on(surface: Surface, kind: Kind) -> Drag {
+  claim result <= motion.greatest_drag
+
   Int(surface.drag) * kind.metal.softness * kind.edge.roughness / 625 / kind.radius
 }
 
 // Lets one millisecond pass.
 pub fn Coin.tick(edit self) {
   claim @id == old @id and @kind == old @kind and @top == old @top
-  claim @motion.tilt <= max(0, old @motion.tilt - least_fall)
+  claim old @motion.tilt - greatest_fall <= @motion.tilt <= max(0, old @motion.tilt - least_fall)
   claim has_whirled(old self, self) and @history.swings == old @history.swings
 
   if not @is_moving() { return }

@@ -1,10 +1,13 @@
 // All the coins that are out of the tray, and what happens when they meet each other or a rail.
 import ./coin { Coin, Flick, has_whirled }
-import ./motion { least_fall }
+import ./motion { greatest_fall, least_fall }
 import ./plane { Point, point }
 import ./surface { Surface, within_rails }
 
 pub const capacity = 12
+
+// A rolling or spinning coin that's left alone is still moving after this many milliseconds.
+pub const shortest_fall_time = 260
 
 // Coins that overlap slide apart by at most this many millimeters a tick, so that none jumps.
 const largest_shove = 0.4
@@ -186,6 +189,13 @@ pub fn Counter.advance(edit self, ticks: Size) {
   // No knock sends a coin back to an earlier state, so a flat coin stays flat.
   claim every i, coin in old @coins { Int(@coins[i].state()) >= Int(coin.state()) }
 
+  // Nor does a knock send a rolling or spinning coin straight to flat.
+  claim every i, coin in old @coins {
+    if coin.state() is :rolling | :spinning and ticks <= shortest_fall_time {
+      @coins[i].is_moving()
+    }
+  }
+
   // However they collide, coins that are left alone for a minute all lie showing one face.
   claim if ticks >= 60_000 {
     every i, coin in old @coins { @coins[i].showing() == coin.top }
@@ -196,6 +206,10 @@ pub fn Counter.advance(edit self, ticks: Size) {
 
   for done in 0..ticks {
     invariant have_fallen(old @coins, @coins, done * least_fall)
+    invariant every i, coin in old @coins {
+      @coins[i].motion.tilt >= coin.motion.tilt - done * greatest_fall
+    }
+
     invariant have_whirled(old @coins, @coins, done)
     invariant has_one_ending_each(old self, self)
     invariant has_true_endings(old self, self, :came_to_rest)
@@ -209,6 +223,7 @@ pub fn Counter.advance(edit self, ticks: Size) {
 fn Counter.move_coins(edit self) {
   claim have_fallen(old @coins, @coins, least_fall)
   claim have_whirled(old @coins, @coins, 1)
+  claim every i, coin in old @coins { @coins[i].motion.tilt >= coin.motion.tilt - greatest_fall }
   claim every i, coin in old @coins { @coins[i].age == coin.age + Int(coin.is_moving()) }
   claim has_one_ending_each(old self, self)
   claim has_true_endings(old self, self, :came_to_rest)

@@ -120,3 +120,19 @@ test "after any flicks, the coins come to rest inside the rails and clear of eac
 
 expect counter_with([drop_at(0, 0)]).free_place(:stone) == point(104, 0)
 expect counter_with([drop_at(0, 0), drop_at(-25, 52)]).free_place(:glass) == point(25, -52)
+
+test "a rolling coin's contact point keeps to its whirl until it's knocked" {
+  var counter = counter_with([Flick { ..roll_right_from(90), turn: each(Turn.all) }])
+  loop {
+    before = copy counter.coins[0].motion
+    counter.advance(1)
+    after = copy counter.coins[0].motion
+    moved = (after.turn.sign * (after.contact - before.contact)).floor_mod(motion.full_lap)
+    is_knocked = not causes(edit counter).is_empty()
+    expect (moved == after.whirl) == not is_knocked
+    if is_knocked { break }
+  }
+
+  // The rail is 44 mm away, at 340 mm/s.
+  expect 125 < counter.coins[0].age < 135
+}

@@ -41,6 +41,10 @@ const last_tilt = degree / 10
 // Every moving coin loses at least this much tilt each millisecond, which is 90° in a minute.
 pub const least_fall = 1500
 
+// No coin meets more drag than this on any slab, and so none loses more tilt in a millisecond.
+pub const greatest_drag = 1700
+pub const greatest_fall = 170_000
+
 pub type Motion {
   pub readonly tilt: Tilt,
   pub readonly speed: Speed,
@@ -118,6 +122,7 @@ pub fn Motion.tick(edit self, radius: Radius, drag: Drag) {
   // A coin only ever leans lower, and never so slowly that it could go on for good.
   claim @tilt <= max(0, old @tilt - least_fall)
   claim @speed <= old @speed
+  claim if drag <= greatest_drag { @tilt >= old @tilt - greatest_fall }
 
   // It never goes back to an earlier state, and never falls flat without settling first.
   claim Int(@state()) >= Int(old @state())
