@@ -24,10 +24,6 @@ pub data Flick {
   top: Face = :heads,
 }
 
-// What the proofs remember of a coin: its whirl in each millisecond so far, and how many knocks
-// have swung it round as it rolled.
-spec data History { whirls: List<Int>, swings: Int }
-
 pub type Coin {
   pub readonly id: Int,
   pub readonly kind: Kind,
@@ -41,25 +37,28 @@ pub type Coin {
   pub readonly heading: F64,
   // How far the contact point has traveled round the coin's own rim, in radians.
   pub readonly rolled: F64,
-  history: ProofOnly<History> = proof_only(History { whirls: [], swings: 0 }),
+  // Its age when a knock last made its contact point jump, or -1 if none has.
+  pub readonly swung_at: Int = -1,
+  // Its whirl in each millisecond so far, which only the proofs remember.
+  whirls: ProofOnly<List<Int>> = proof_only([]),
 }
   // Time costs a moving coin its tilt, so no coin ever moves for more than a minute.
   claim if @motion.tilt > 0 { @motion.tilt + @age * least_fall <= upright }
   claim 0 <= @age <= ticks_a_minute
-  claim @history.whirls.size == @age
-  claim if @age > 0 and @motion.tilt > 0 { @history.whirls.last() == @motion.whirl }
+  claim @swung_at <= @age
+  claim @whirls.size == @age
+  claim if @age > 0 and @motion.tilt > 0 { @whirls.last() == @motion.whirl }
 
 // Whether the contact point has gone round by just the whirl of each millisecond in between. Only a
 // knock can move it otherwise, and only if the coin is rolling.
 pub spec fn has_whirled(before: Coin, after: Coin) -> Bool {
-  swept = after.history.whirls.sum() - before.history.whirls.sum()
+  swept = after.whirls.sum() - before.whirls.sum()
   after.motion.turn == before.motion.turn
-    and before.history.whirls.is_prefix_of(after.history.whirls)
-    and if after.history.swings == before.history.swings {
+    and before.whirls.is_prefix_of(after.whirls)
+    and after.swung_at >= before.swung_at
+    and if before.state() != :rolling or after.swung_at < before.age {
       after.motion.contact
         == (before.motion.contact + before.motion.turn.sign * swept).floor_mod(full_lap)
-    } else {
-      after.history.swings > before.history.swings and before.state() == :rolling
     }
 }
 
@@ -119,7 +118,7 @@ fn drag_on(surface: Surface, kind: Kind) -> Drag {
 pub fn Coin.tick(edit self) {
   claim @id == old @id and @kind == old @kind and @top == old @top
   claim old @motion.tilt - greatest_fall <= @motion.tilt <= max(0, old @motion.tilt - least_fall)
-  claim has_whirled(old self, self) and @history.swings == old @history.swings
+  claim has_whirled(old self, self) and @swung_at == old @swung_at
 
   if not @is_moving() { return }
   turning = if @state() == :spinning { wander } else { @motion.laps_a_second() * tau }
@@ -129,7 +128,7 @@ pub fn Coin.tick(edit self) {
   drag = drag_on(@surface(), @kind)
   @motion.tick(@kind.radius, drag)
   @age += 1
-  @history = proof_only(History { ..@history, whirls: @history.whirls + [@motion.whirl] })
+  @whirls = proof_only(@whirls + [@motion.whirl])
 }
 
 pub fn Coin.slide(edit self, by: Point) {
@@ -154,7 +153,7 @@ pub fn Coin.bounce(edit self, normal: Point) -> F64 {
   // Only a rolling coin has to face the way that it's going.
   is_swung = @state() == :rolling
   contact = if is_swung { contact_for(@heading, @motion.turn) } else { @motion.contact }
-  @history = proof_only(History { ..@history, swings: @history.swings + Int(is_swung) })
+  if is_swung { @swung_at = @age }
   @motion.knock(contact, (squareness * 100.0).to_int_clamped(0, 100))
   impact
 }

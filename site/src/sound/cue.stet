@@ -8,8 +8,17 @@ import ../rules/surface { Surface, half_length }
 // `pan` runs from -1 at the wooden end of the counter to 1 at the stone end.
 pub data Source { id: Int, kind: Kind, surface: Surface, pan: F64 }
 
-// `whirl` is negative if the contact point goes counterclockwise.
-pub data Whir { source: Source, contact: Bearing, whirl: Int, rim_rate: F64, tilt: F64 }
+// `whirl` is negative if the contact point goes counterclockwise. `age` and `swung_at` are the
+// coin's own.
+pub data Whir {
+  source: Source,
+  age: Int,
+  swung_at: Int,
+  contact: Bearing,
+  whirl: Int,
+  rim_rate: F64,
+  tilt: F64,
+}
 
 pub data Strike { source: Source, cause: Cause }
 
@@ -25,6 +34,8 @@ pub fn Cue.new(coins: [Coin], events: [Event], pace: F64) -> Cue {
     whir = result.whirs[i]
     whir.source.id == coin.id
       and whir.source.kind == coin.kind
+      and whir.age == coin.age
+      and whir.swung_at == coin.swung_at
       and whir.contact == coin.motion.contact
       and whir.whirl == coin.motion.turn.sign * coin.motion.whirl
   }
@@ -37,6 +48,8 @@ pub fn Cue.new(coins: [Coin], events: [Event], pace: F64) -> Cue {
 fn whir_of(coin: Coin) -> Whir {
   Whir {
     source: source_of(coin),
+    age: coin.age,
+    swung_at: coin.swung_at,
     contact: coin.motion.contact,
     whirl: coin.motion.turn.sign * coin.motion.whirl,
     rim_rate: coin.rim_rate(),

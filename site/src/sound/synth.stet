@@ -20,7 +20,9 @@ pub fn Synth.new(sample_rate: F64) -> Synth { Synth { sample_rate } }
 pub fn Synth.hear(edit self, cue: Cue) {
   @seconds_since_cue = 0.0
   for whir in cue.whirs {
-    if not @voices.any(voice => voice.follows(whir)) { @voices.push(Voice(whir, @sample_rate)) }
+    if not @voices.any(voice => voice.follows(whir)) {
+      @voices.push(Voice(whir, cue.pace, @sample_rate))
+    }
   }
 
   for edit voice in @voices {

@@ -1,6 +1,7 @@
 // The whir of one moving coin. Three things shake the coin and the slab beneath it: a tap for each
 // lap of the contact point, a click for each bump of the edge, and the hiss of rolling.
 import math { tau }
+import ../rules/coin { tick_seconds }
 import ../rules/motion { full_lap, lap_a_second }
 import ./body { Body }
 import ./cue { Source, Whir }
@@ -24,16 +25,19 @@ pub type Voice {
   // How far it is from one bump of the edge to the next.
   bump: F64 = 0.0,
   // These are per second. Each rate glides toward the one that's wanted.
-  lap_rate: F64 = 0.0,
+  lap_rate: F64,
   bump_rate: F64 = 0.0,
   wanted_lap_rate: F64 = 0.0,
   wanted_bump_rate: F64 = 0.0,
+  // How much the lap rate gains in a second.
+  climb: F64 = 0.0,
   noise: u32,
 }
 
-pub fn Voice.new(whir: Whir, sample_rate: F64) -> Voice {
+pub fn Voice.new(whir: Whir, pace: F64, sample_rate: F64) -> Voice {
   noise = u32.wrap(whir.source.id) *% 2_654_435_761
-  Voice { whir, body: body_of(whir.source, sample_rate), sample_rate, lap: lap_of(whir), noise }
+  body = body_of(whir.source, sample_rate)
+  Voice { whir, body, sample_rate, lap: lap_of(whir), lap_rate: rate_of(whir) * pace, noise }
 }
 
 fn body_of(source: Source, sample_rate: F64) -> Body {
@@ -42,6 +46,8 @@ fn body_of(source: Source, sample_rate: F64) -> Body {
 }
 
 fn lap_of(whir: Whir) -> F64 { (F64(whir.contact) / F64(full_lap) - 0.25).floor_mod(1.0) }
+
+fn rate_of(whir: Whir) -> F64 { F64(whir.whirl) / F64(lap_a_second) }
 
 pub fn Voice.follows(self, whir: Whir) -> Bool {
   @whir.source.id == whir.source.id and not @body.is_damped
@@ -55,8 +61,19 @@ pub fn Voice.is_over(self) -> Bool { @body.is_silent() }
 // that has just been drawn.
 pub fn Voice.follow(edit self, whir: Whir, pace: F64) {
   if whir.source.surface != @whir.source.surface { @body = body_of(whir.source, @sample_rate) }
+
+  // The last shiver quickens so steeply that a rate which held until the next frame would lose
+  // whole laps. So the rate goes on climbing as it did over the last frame, and aims past its
+  // glide.
+  if whir.age > @whir.age {
+    seconds = F64(whir.age - @whir.age) * tick_seconds / pace
+    @climb = (rate_of(whir) - rate_of(@whir)) * pace / seconds
+  }
+
+  // Steering would take a second to make up the jump of a knock, and tap at the wrong times.
+  if whir.swung_at != @whir.swung_at { @lap = lap_of(whir) }
   behind = (lap_of(whir) - @lap + 0.5).floor_mod(1.0) - 0.5
-  @wanted_lap_rate = F64(whir.whirl) / F64(lap_a_second) * pace + catch_up * behind
+  @wanted_lap_rate = rate_of(whir) * pace + @climb * glide_time + catch_up * behind
   @wanted_bump_rate = whir.rim_rate * F64(whir.source.kind.edge.bumps) * pace
   @whir = whir
 }
@@ -68,7 +85,7 @@ fn Voice.forces(self) -> Forces {
   weight = F64(@whir.source.kind.radius + 8) / 30.0
   blow = weight * @sample_rate.sqrt()
 
-  // An upright coin only hums, and it taps harder the further that it swings its weight about.
+  // An upright coin only hums, and it taps harder the further that it swung_at its weight about.
   swing = 0.25 + 0.75 * @whir.tilt.cos()
   clarity = max(0.0, 1.0 - @bump_rate / fastest_bumps)
   Forces {
@@ -90,6 +107,7 @@ pub fn Voice.sound(edit self, edit mix: [F32]) {
 
 fn Voice.next_push(edit self, forces: Forces) -> F64 {
   seconds = 1.0 / @sample_rate
+  @wanted_lap_rate += @climb * seconds
   @lap_rate += (@wanted_lap_rate - @lap_rate) * seconds / glide_time
   @bump_rate += (@wanted_bump_rate - @bump_rate) * seconds / glide_time
   @lap += @lap_rate * seconds
@@ -97,7 +115,7 @@ fn Voice.next_push(edit self, forces: Forces) -> F64 {
   @noise = @noise *% 1_664_525 +% 1_013_904_223
   grit = F64(@noise) / 2_147_483_648.0 - 1.0
 
-  // Everything swells as the contact point swings past the front of the counter.
+  // Everything swells as the contact point swung_at past the front of the counter.
   nearness = 2.0 * @lap - 1.0
   swell = 0.3 + 1.4 * nearness * nearness
   var push = forces.hiss * swell * grit
