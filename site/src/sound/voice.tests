@@ -2,7 +2,7 @@
 import ../rules/coin { Coin, Flick }
 import ../rules/counter { Counter }
 import ../rules/currency { Kind }
-import ../rules/motion { Throw, Turn }
+import ../rules/motion { Percent, Throw, Turn }
 import ../rules/plane { point }
 import ../rules/surface { Surface }
 import ./cue { Cue }
@@ -10,19 +10,21 @@ import ./synth { Synth }
 
 const samples_a_millisecond = 48
 
-// A tap may be this many milliseconds from its pass. The fastest laps take just over six.
-const tolerance = 3
-
-// `passes` has the milliseconds at which a contact point passed the front of the counter,
-// and `swings` those at which a knock made one jump. `seams` has those at which a coin changed
-// slabs, and `stops` those at which one fell flat. `fastest` is in laps a second.
+// Its times are in milliseconds.
 data Recording {
   frame: Int,
   samples: List<F64> = [],
+  // When the contact point passed the front of the counter, and those of its passes that came of a
+  // knock's leaving it within 11° of there.
   passes: List<Int> = [],
+  false_laps: List<Int> = [],
+  // When a knock made the contact point jump, and how far it has gone since the last was shown.
   swings: List<Int> = [],
+  since_swing: Int = full_lap,
+  // When the coin changed slabs, and when it fell flat.
   seams: List<Int> = [],
   stops: List<Int> = [],
+  // In laps a second.
   fastest: F64 = 0.0,
 }
 
@@ -31,11 +33,16 @@ fn Recording.watch(edit self, before: Coin, after: Coin, now: Int, slowness: Int
   step = after.motion.turn.sign * after.motion.whirl
   to_front = full_lap / 4 - before.motion.contact
   if (to_front > 0) != (to_front > step) {
-    @passes.push(now - slowness + slowness * to_front / step)
+    pass = now - slowness + slowness * to_front / step
+    @passes.push(pass)
+    if @since_swing < full_lap * 11 / 360 { @false_laps.push(pass) }
   }
 
   if after.motion.contact != (before.motion.contact + step).floor_mod(full_lap) {
     @swings.push(now)
+    @since_swing = 0
+  } else if now > (@swings.last() else 0).round_up(@frame) {
+    @since_swing += after.motion.whirl
   }
 
   if after.surface() != before.surface() { @seams.push(now) }
@@ -44,14 +51,22 @@ fn Recording.watch(edit self, before: Coin, after: Coin, now: Int, slowness: Int
 }
 
 // Plays until the coins are flat, with a cue every `frame` milliseconds. The chimes and the clicks
-// of the ridges are left out, since they'd be taken for taps.
-fn record(flicks: [Flick], frame: Int = 16, slowness: Int = 1) -> Recording {
-  var counter = Counter(), synth = Synth(48_000.0), recording = Recording { frame }, now = 0
+// of the ridges are left out, since they'd be taken for taps. With `only`, just that coin is heard
+// and watched.
+fn record(
+  flicks: [Flick],
+  frame: Int = 16,
+  slowness: Int = 1,
+  only: Int? = none,
+  stated_rate: F64 = 48_000.0,
+) -> Recording {
+  var counter = Counter(), synth = Synth(stated_rate), recording = Recording { frame }, now = 0
   var block = List.filled(2 * samples_a_millisecond, F32(0.0))
   for flick in flicks { _ = counter.flick(flick) }
   while not counter.is_still() {
     if now % frame == 0 {
       var cue = Cue(counter.coins, [], 1.0 / F64(slowness))
+      cue.whirs.retain(whir => only is none or only == whir.source.id)
       for edit whir in cue.whirs { whir.rim_rate = 0.0 }
       synth.hear(cue)
     }
@@ -62,7 +77,9 @@ fn record(flicks: [Flick], frame: Int = 16, slowness: Int = 1) -> Recording {
     if now % slowness != 0 { continue }
     before = copy counter.coins
     counter.advance(1)
-    for i, coin in counter.coins { recording.watch(before[i], coin, now, slowness) }
+    for i, coin in counter.coins {
+      if only is none or only == coin.id { recording.watch(before[i], coin, now, slowness) }
+    }
   }
 
   recording
@@ -121,19 +138,30 @@ fn Recording.taps(self) -> List<Int> {
   taps
 }
 
-// Pairs each tap with one pass, and returns the times of those that are left over.
-fn Recording.strays(self) -> List<Int> {
-  var taps = @taps(), unheard = List<Int>()
+// Pairs each tap with one pass, and returns the times of those that are left over. The fastest laps
+// take just over 6 ms, so at the usual tolerance a tap can't be paired with the wrong lap.
+fn Recording.strays(self, tolerance: Int = 3) -> List<Int> {
+  // The old slab's ring is cut off at the first frame past a seam. That jolt isn't a tap, but it
+  // can hide one.
+  cuts = @seams.map(seam => seam.round_up(@frame))
+  var taps = @taps().filter(tap => not cuts.has(tap)), unheard = List<Int>()
   for pass in @passes {
     match taps.find_where(tap => (tap - pass).abs() <= tolerance) {
       some(i) => _ = taps.remove(i)
-      // A tap can't come late if its coin has stopped by then.
-      none => if not @stops.any(stop => 0 <= stop - pass <= tolerance) { unheard.push(pass) }
+      none => if not @false_laps.has(pass) { unheard.push(pass) }
     }
   }
 
+  unheard.retain(pass => not cuts.any(cut => (cut - pass).abs() <= tolerance))
+
+  // A tap can't come late if its coin has stopped by then.
+  unheard.retain(pass => not @stops.any(stop => 0 <= stop - pass <= tolerance))
+
   // The old slab's ring is cut off at the first frame past a seam, and that jolt isn't a tap.
   taps.retain(tap => not @seams.any(seam => tap == seam.round_up(@frame)))
+
+  // The voice learns of a stop at the next frame, and then takes 6 ms to fade.
+  taps.retain(tap => not @stops.any(stop => stop - tolerance <= tap <= stop.round_up(@frame) + 6))
 
   // Neither the picture nor the sound shows a knock until the next frame.
   (unheard + taps).filter(stray => {
@@ -169,4 +197,86 @@ test "a rolling coin's taps stay with its contact point over the seams and off t
   recording = record([Flick { kind, place: slab.center(), throw: :roll, strength: 80, turn }])
   expect recording.passes.size > 60 and not recording.swings.is_empty()
   expect recording.strays() == []
+}
+
+test "the taps keep time on a sound card whose clock is a thousandth fast or slow" {
+  set_time_limit(120s)
+  flick = Flick { kind: :moon, place: point(0, 0), throw: :spin, strength: 100 }
+  recording = record([flick], stated_rate: each(47_952.0, 48_048.0))
+
+  // If the voice didn't steer, it would end this twenty milliseconds out.
+  expect recording.stops[0] > 20_000
+  expect recording.strays() == []
+}
+
+// Twelve coins of every kind and throw, which start in a huddle.
+fn counterful() -> List<Flick> {
+  List.filled_by(12, i => Flick {
+    kind: Kind.all[i / 2],
+    place: point(F64(i % 4) * 45.0 - 90.0, F64(i / 4) * 45.0 - 45.0),
+    throw: Throw.all[i % 3],
+    strength: 9 * i,
+    heading: F64(i),
+    turn: Turn.all[i % 2],
+  })
+}
+
+test "each of twelve colliding coins taps at its own contact point" {
+  set_time_limit(120s)
+  id = each(0..12)
+  recording = record(counterful(), only: id)
+  expect recording.passes.size > 60
+  expect recording.swings.is_empty() == (counterful()[id].throw != :roll)
+  expect recording.strays() == []
+}
+
+// Taps that land together can't be told apart, so this is what carries the last test over to a mix.
+test "twelve coins at once sound just as each does alone, added up" {
+  set_time_limit(120s)
+  var rest = record(counterful()).samples
+  expect rest.any(sample => sample > 0.5)
+  for id in 0..12 {
+    for i, sample in record(counterful(), only: id).samples { rest[i] -= sample }
+  }
+
+  expect rest.all(sample => sample.abs() < 0.0001)
+}
+
+test "any flick taps once for each lap, to within 8 ms" (
+  kind: Kind,
+  x: i8,
+  y: i8,
+  throw: Throw,
+  strength: Percent,
+  heading: u8,
+  turn: Turn,
+) {
+  set_time_limit(120s)
+  place = point(F64(x) * 1.3, F64(y))
+  recording = record([Flick { kind, place, throw, strength, heading: F64(heading), turn }])
+  expect recording.strays(tolerance: 8) == []
+}
+
+// Its whirl soars and then levels off, so the voice overshoots for a frame.
+test "a roll that topples all at once after six knocks is still within 4 ms" {
+  place = point(-94.9, -32)
+  recording = record([Flick { kind: :minnow, place, throw: :roll, strength: 100, heading: 237.0 }])
+  expect recording.swings.size == 6 and recording.strays(tolerance: 4) == []
+}
+
+test "a coin that rolls along the back rail doesn't rattle, though it touches at the front" {
+  place = point(-58.5, -68)
+  flick = Flick {
+    kind: :tide,
+    place,
+    throw: :roll,
+    strength: 0,
+    heading: 245.0,
+    turn: :counterclockwise,
+  }
+
+  recording = record([flick], frame: each(8, 16, 33))
+  expect recording.swings.count(swing => swing < 1800) > 1300
+  expect recording.taps().count(tap => tap < 1800) <= 1
+  expect recording.strays(tolerance: 8) == []
 }
