@@ -1,6 +1,7 @@
-import test_tabs { wait }
-import ./helpers { color_over, open_counter, press_for }
-import ./rules/plane { radians, toward }
+import test_tabs { BrowserTab, css, wait }
+import ./helpers { coins, color_over, open_counter, press_for }
+import ./rules/plane { Point, point, radians, toward }
+import ./sound/cue { Whir }
 
 type QuietSpeaker {}
 
@@ -34,6 +35,80 @@ test "the whir is at the spark that's drawn, and ends with a slap" {
   expect last_cue().whirs.is_empty()
   heard = Speaker.play.calls.flat_map(call => call.args.cue.strikes.map(strike => strike.cause))
   expect heard == [:flicked, :slapped]
+}
+
+// Where a coin is drawn, worked out without the page's cameras. `center` is the pixel beneath it,
+// `scale` is pixels for each millimeter, and `squash` is how much a depth is foreshortened.
+data View { canvas: Text, center: Point, scale: F64, squash: F64, is_turned: Bool }
+
+fn close_up_view(tab: BrowserTab, is_turned: Bool) -> View {
+  canvas = css("#close-up")
+  box = tab.bounding_box(canvas)
+  center = point(box.width / 2.0, box.height * 0.75)
+  View { canvas, center, scale: box.height / 60.0, squash: 0.4794, is_turned }
+}
+
+fn open_with_sol(is_phone: Bool) -> BrowserTab {
+  tab = open_counter()
+  if is_phone { tab.resize(390, 800, pixel_ratio: 3.0) }
+  wait(200ms)
+  tab.press("c")
+  tab.click("Sol")
+  tab
+}
+
+// Nothing on a Sol is white or blue. The spark's white heart is about a millimeter across.
+fn expect_spark(tab: BrowserTab, view: View, whir: Whir) {
+  reach = toward(radians(whir.contact)) * (19.0 * whir.tilt.cos())
+
+  // A turned counter has its stone at the bottom, and its front on the left.
+  seen = if view.is_turned { point(-reach.y, reach.x) } else { reach }
+  at = view.center + seen * point(1.0, view.squash) * view.scale
+  heart = tab.color_at(view.canvas, at.x, at.y)
+  expect heart.r > 220 and heart.b > 240
+  for side in [point(1, 0), point(0, 1), point(-1, 0), point(0, -1)] {
+    beside = at + side * (1.3 * view.scale)
+    glow = tab.color_at(view.canvas, beside.x, beside.y)
+    expect glow.b > glow.r
+  }
+}
+
+test "each whir is at its own spark, on the counter and in the close-up, even on a phone" {
+  set_time_limit(120s)
+  is_turned = each(false, true)
+  tab = open_with_sol(is_turned)
+  box = tab.bounding_box(coins)
+  scale = box.width / if is_turned { 184.0 } else { 332.0 }
+  centers = [point(0.25, 0.3), point(0.75, 0.7)].map(share => share * point(box.width, box.height))
+  for center in centers {
+    tab.finger_down(coins, center.x, center.y)
+    tab.finger_up()
+  }
+
+  for _ in 0..8 {
+    wait(200ms)
+    whirs = last_cue().whirs
+    expect whirs.map(whir => whir.source.surface) == [:wood, :stone]
+    for i, center in centers {
+      expect_spark(tab, View { canvas: coins, center, scale, squash: 0.7895, is_turned }, whirs[i])
+    }
+
+    expect_spark(tab, close_up_view(tab, is_turned), whirs[1])
+  }
+}
+
+test "the close-up's spark stays at the whir while a coin spins or rolls away" {
+  set_time_limit(120s)
+  is_turned = each(false, true)
+  tab = open_with_sol(is_turned)
+  for key in ["s", "r"] {
+    tab.press(key)
+    for _ in 0..6 {
+      wait(200ms)
+      whir = last_cue().whirs.last() else panic("a coin is moving")
+      expect_spark(tab, close_up_view(tab, is_turned), whir)
+    }
+  }
 }
 
 test "the switches silence the whir and slow it down" {
