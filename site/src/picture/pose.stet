@@ -1,6 +1,7 @@
 // Where a coin's parts are in space. Everything that's drawn of a coin comes from its pose.
 import vectors { Vec3, vec3 }
 import ../rules/coin { Coin }
+import ../rules/currency { Face }
 import ../rules/plane { Point, radians, toward }
 import ./camera { Camera, Spot }
 
@@ -39,6 +40,11 @@ pub fn Pose.new(coin: Coin, camera: Camera, lag: F64 = 0.0) -> Pose {
 
 // From a face's center to a point of its picture, on which the radius is 1.
 pub fn Pose.offset(self, on_face: Point) -> Spot { @right * on_face.x + @foot * on_face.y }
+
+// The face that the camera sees, of a coin whose upper face is `top`.
+pub fn Pose.face_seen(self, top: Face, camera: Camera) -> Face {
+  if @normal.dot(camera.toward_eye()) >= 0.0 { top } else { top.other() }
+}
 
 // The coin that a finger lands on. A moving coin is a blur, so all that it sweeps through counts.
 pub fn coin_at(pixel: Point, coins: [Coin], camera: Camera) -> Coin? {

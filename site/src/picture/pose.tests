@@ -1,3 +1,4 @@
+import math { pi }
 import ../rules/coin { Flick }
 import ../rules/motion { Throw, Turn }
 import ../rules/plane { point }
@@ -29,4 +30,17 @@ test "the rim doesn't slip where it touches" {
   after = Pose(coin, camera)
   slip = (after.lower + after.offset(touching) - before.contact).length()
   expect slip < 0.02 * (after.contact - before.contact).length()
+}
+
+test "a coin that leans toward the eye shows its underside, and its top once it's flat" {
+  (top, under) = each((Face.heads, Face.tails), (Face.tails, Face.heads))
+
+  // Each heading is toward the viewer's right, so a clockwise curve comes toward them.
+  (camera, heading) = each((Camera.fitting(900, 434), 0.0), (Camera.fitting(368, 552), -pi / 2.0))
+  (turn, seen) = each((Turn.clockwise, under), (Turn.counterclockwise, top))
+  flick = Flick { kind: :moon, place: point(0, 0), throw: :roll, strength: 0, heading, turn, top }
+  var coin = Coin(0, flick)
+  expect Pose(coin, camera).face_seen(top, camera) == seen
+  coin.slap()
+  expect Pose(coin, camera).face_seen(top, camera) == top
 }

@@ -96,8 +96,9 @@ pub fn draw_blur(pen: Pen, camera: Camera, coin: Coin, sweep: F64) {
 
 pub fn draw(pen: Pen, camera: Camera, coin: Coin, faces: Faces) {
   pose = Pose(coin, camera)
-  sees_top = pose.normal.dot(camera.toward_eye()) >= 0.0
-  (near, face) = if sees_top { (pose.upper, coin.top) } else { (pose.lower, coin.top.other()) }
+  face = pose.face_seen(coin.top, camera)
+  sees_top = face == coin.top
+  near = if sees_top { pose.upper } else { pose.lower }
   draw_edge(pen, camera, coin.kind, pose)
   on_face(
     pen,

@@ -1,0 +1,98 @@
+// These tests tell which face is drawn by comparing it with the tray, where every coin shows heads.
+import test_tabs { BrowserTab, TestColor, css }
+import ./helpers { coins, listed, open_counter, pixel_of, point_over }
+import ./rules/currency { Face, Kind }
+import ./rules/plane { Point, point, toward }
+
+with test_tabs
+
+// The colors at points all over the middle of a face, whose radii are in pixels. Reversing the list
+// gives those of the face turned upside down.
+fn colors_of(tab: BrowserTab, canvas: Str, center: Point, radii: Point) -> List<TestColor> {
+  half = List.filled_by(40, i => toward(2.4 * F64(i)) * (0.28 + 0.007 * F64(i)))
+  (half + half.reversed().map(spot => -spot)).map(spot => {
+    at = center + spot * radii
+    tab.color_at(canvas, at.x, at.y)
+  })
+}
+
+fn in_tray(tab: BrowserTab, kind: Kind) -> List<TestColor> {
+  canvas = css(".tray label:nth-of-type({Int(kind) + 1}) canvas")
+  box = tab.bounding_box(canvas)
+  middle = point(box.width, box.height) / 2
+  colors_of(tab, canvas, middle, middle)
+}
+
+// This is for a flat coin in the middle of the counter.
+fn on_counter(tab: BrowserTab, kind: Kind) -> List<TestColor> {
+  (x, y) = pixel_of(tab, 0, 0)
+  scale = tab.bounding_box(coins).width / 332.0
+  center = point(x, y - 0.6137 * kind.thickness * scale)
+  colors_of(tab, coins, center, point(1.0, 0.7895) * (F64(kind.radius) * scale))
+}
+
+fn in_close_up(tab: BrowserTab, kind: Kind) -> List<TestColor> {
+  box = tab.bounding_box(css("#close-up"))
+  scale = box.height / 60.0
+  center = point(box.width / 2.0, box.height * 0.75 - 0.8776 * kind.thickness * scale)
+  colors_of(tab, css("#close-up"), center, point(1.0, 0.4794) * (F64(kind.radius) * scale))
+}
+
+// How much lighter each point is than the average.
+fn relief(colors: [TestColor]) -> List<F64> {
+  average = F64(colors.sum(color => color.g)) / F64(colors.size)
+  colors.map(color => F64(color.g) - average)
+}
+
+fn depth(colors: [TestColor]) -> F64 {
+  (relief(colors).sum(light => light * light) / F64(colors.size)).sqrt()
+}
+
+// This is 1 for two faces with the same relief, and about 0 for unrelated ones.
+fn likeness(one: [TestColor], other: [TestColor]) -> F64 {
+  (first, second) = (relief(one), relief(other))
+  List.filled_by(one.size, i => first[i] * second[i]).sum() / F64(one.size) / depth(one)
+    / depth(other)
+}
+
+// How much redder and bluer than green a face is, which tells the metals apart.
+fn tint(colors: [TestColor]) -> Point {
+  (red, blue) = (colors.sum(color => color.r - color.g), colors.sum(color => color.b - color.g))
+  point(F64(red), F64(blue)) / F64(colors.size)
+}
+
+// Rolls coins and slaps them at once, until one is said to show this face. Since it was aimed at
+// the front, its picture is either upright or upside down.
+fn lay(tab: BrowserTab, kind: Kind, face: Face) {
+  tab.click(kind.label)
+  for _ in 0..30 {
+    tab.press("c")
+    point_over(tab, 0, 0)
+    tab.pointer_down()
+    point_over(tab, 0, 60)
+    tab.pointer_up()
+    tab.press("x")
+    if listed(tab) == ["{kind.label}, {face.name} on glass"] { return }
+  }
+
+  panic("no {kind.label} came up {face.name}")
+}
+
+test "each coin has the face that it's said to show, on the counter and in the close-up" {
+  set_time_limit(240s)
+  tab = open_counter()
+  tab.resize(1280, 800, pixel_ratio: 2.0)
+  tray = Kind.all.map(kind => in_tray(tab, kind))
+  for kind in Kind.all {
+    for face in Face.all {
+      lay(tab, kind, face)
+      for drawn in [on_counter(tab, kind), in_close_up(tab, kind)] {
+        heads = tray[Int(kind)]
+        like_heads = max(likeness(drawn, heads), likeness(drawn.reversed(), heads))
+        expect (like_heads > 0.6) == (face == :heads)
+        gaps = tray.map(other => (tint(other) - tint(drawn)).length())
+        expect gaps.min() == gaps[Int(kind)]
+      }
+    }
+  }
+}
