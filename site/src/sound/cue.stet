@@ -34,11 +34,23 @@ pub fn Cue.new(coins: [Coin], events: [Event], pace: F64) -> Cue {
     whir = result.whirs[i]
     whir.source.id == coin.id
       and whir.source.kind == coin.kind
+      and whir.source.surface == coin.surface()
       and whir.age == coin.age
       and whir.swung_at == coin.swung_at
       and whir.contact == coin.motion.contact
       and whir.whirl == coin.motion.turn.sign * coin.motion.whirl
   }
+
+  // Each event is struck once, on its own coin.
+  claim result.strikes.size == events.size
+  claim every i, event in events {
+    strike = result.strikes[i]
+    identical(strike.cause, event.cause)
+      and strike.source.id == event.coin.id
+      and strike.source.kind == event.coin.kind
+  }
+
+  claim identical(result.pace, pace)
 
   whirs = coins.filter(coin => coin.is_moving()).map(whir_of)
   strikes = events.map(event => Strike { source: source_of(event.coin), cause: event.cause })
