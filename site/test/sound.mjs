@@ -73,7 +73,9 @@ async function hearWhir(tab) {
   await waitFor("a coin to run for two seconds", async () => {
     return (await isMoving(tab)) && (await tab.evaluate(age)) >= 2;
   });
-  return hear(tab, "a Moon's whir", isMoon);
+  const whir = await hear(tab, "a Moon's whir", isMoon);
+  assert(await isMoving(tab), "nothing was heard until the coin clapped down");
+  return whir;
 }
 
 async function isMoving(tab) {
