@@ -69,8 +69,7 @@ pub fn Voice.follow(edit self, whir: Whir, pace: F64) {
   if whir.source.surface != @whir.source.surface { @body = body_of(whir.source, @sample_rate) }
 
   // The last shiver quickens so steeply that a rate which held until the next frame would lose
-  // whole laps. So the rate goes on climbing as it did over the last frame, and aims past its
-  // glide.
+  // whole laps. So it goes on climbing as it did over the last frame, and aims past its glide.
   if whir.age > @whir.age {
     seconds = F64(whir.age - @whir.age) * tick_seconds / pace
     @climb = (rate_of(whir) - rate_of(@whir)) * pace / seconds
@@ -95,7 +94,7 @@ fn Voice.forces(self) -> Forces {
   weight = F64(@whir.source.kind.radius + 8) / 30.0
   blow = weight * @sample_rate.sqrt()
 
-  // An upright coin only hums, and it taps harder the further that it swung_at its weight about.
+  // An upright coin only hums, and it taps harder the further that it swings its weight about.
   swing = 0.25 + 0.75 * @whir.tilt.cos()
   clarity = max(0.0, 1.0 - @bump_rate / fastest_bumps)
   Forces {
@@ -125,7 +124,7 @@ fn Voice.next_push(edit self, forces: Forces) -> F64 {
   @noise = @noise *% 1_664_525 +% 1_013_904_223
   grit = F64(@noise) / 2_147_483_648.0 - 1.0
 
-  // Everything swells as the contact point swung_at past the front of the counter.
+  // Everything swells as the contact point swings past the front of the counter.
   nearness = 2.0 * @lap - 1.0
   swell = 0.3 + 1.4 * nearness * nearness
   var push = forces.hiss * swell * grit

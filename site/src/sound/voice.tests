@@ -157,9 +157,6 @@ fn Recording.strays(self, tolerance: Int = 3) -> List<Int> {
   // A tap can't come late if its coin has stopped by then.
   unheard.retain(pass => not @stops.any(stop => 0 <= stop - pass <= tolerance))
 
-  // The old slab's ring is cut off at the first frame past a seam, and that jolt isn't a tap.
-  taps.retain(tap => not @seams.any(seam => tap == seam.round_up(@frame)))
-
   // The voice learns of a stop at the next frame, and then takes 6 ms to fade.
   taps.retain(tap => not @stops.any(stop => stop - tolerance <= tap <= stop.round_up(@frame) + 6))
 
