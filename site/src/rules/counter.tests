@@ -136,3 +136,32 @@ test "a rolling coin's contact point keeps to its whirl until it's knocked" {
   // The rail is 44 mm away, at 340 mm/s.
   expect 125 < counter.coins[0].age < 135
 }
+
+// The furthest that any contact point is said to go, in degrees, while it stays within 10° of one
+// bearing. One that goes round freely is said to go those 10°.
+fn longest_stall(flicks: [Flick]) -> Int {
+  var counter = counter_with(flicks), longest = 0
+  var stalls = counter.coins.map(coin => (Int(coin.motion.contact), 0))
+  while counter.coins.any(coin => coin.state() == :rolling) {
+    counter.advance(1)
+    for i, coin in counter.coins {
+      (bearing, said) = stalls[i]
+      gap = (coin.motion.contact - bearing).abs()
+      is_near = min(gap, motion.full_lap - gap) < motion.full_lap / 36
+      stalls[i] = if is_near {
+        (bearing, said + coin.motion.whirl)
+      } else {
+        (coin.motion.contact, 0)
+      }
+
+      longest = max(longest, stalls[i].1)
+    }
+  }
+
+  longest * 360 / motion.full_lap
+}
+
+test "a coin that's rolled along a rail, and leans into it, still has its spark go round" {
+  flick = Flick { kind: :moon, place: point(-130, 82), throw: :roll, strength: 0 }
+  expect longest_stall([flick]) < 45
+}
