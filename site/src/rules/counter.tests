@@ -1,5 +1,7 @@
+import math { pi }
 import ./currency { Face, Kind }
 import ./motion { Percent, Throw, Turn }
+import ./plane { toward }
 
 fn drop_at(x: F64, y: F64, kind: Kind = :tide) -> Flick {
   Flick { kind, place: point(x, y), throw: :drop, strength: 0 }
@@ -164,4 +166,42 @@ fn longest_stall(flicks: [Flick]) -> Int {
 test "a coin that's rolled along a rail, and leans into it, still has its spark go round" {
   flick = Flick { kind: :moon, place: point(-130, 82), throw: :roll, strength: 0 }
   expect longest_stall([flick]) < 45
+}
+
+// Small numbers give the grazing rolls: close to a rail, and nearly in line with it.
+data Roll {
+  kind: Kind,
+  rail: Side,
+  along: i8,
+  inset: u8,
+  is_reversed: Bool,
+  slant: i8,
+  strength: Percent,
+  turn: Turn,
+}
+
+type Side = Int where 0 <= it < 4
+type Rolls = List<Roll> where 1 <= it.size <= 6
+
+test "no spark stands still while it's said to go round, whatever its coin rolls into" (
+  rolls: Rolls,
+) {
+  set_time_limit(120s)
+  flicks = rolls.map(roll => {
+    bearing = F64(roll.rail) * pi / 2.0
+    outward = toward(bearing)
+    at_rail = outward * 200 + outward.perpendicular() * F64(roll.along)
+    place = within_rails(at_rail, F64(roll.kind.radius)) - outward * F64(roll.inset)
+    heading = bearing + (if roll.is_reversed { -pi } else { pi }) / 2.0 + F64(roll.slant) / 80.0
+    Flick {
+      kind: roll.kind,
+      place,
+      throw: :roll,
+      strength: roll.strength,
+      heading,
+      turn: roll.turn,
+    }
+  })
+
+  expect longest_stall(flicks) < 45
 }
