@@ -13,6 +13,10 @@ pub const ticks_a_minute = 60_000
 // An upright spinner wanders in a curve of this many radians a second.
 const wander = 1.3
 
+// A rolling coin leaves even a graze at about this sine, which is 20°. If it only reflected, one
+// that leans into a rail would slide along it with its contact point stuck.
+const least_rebound = 0.35
+
 // All that decides how a coin will move, including its luck.
 pub data Flick {
   kind: Kind,
@@ -148,13 +152,14 @@ pub fn Coin.bounce(edit self, normal: Point) -> F64 {
   squareness = -direction.dot(normal)
   if squareness <= 0.0 or @motion.speed == 0 { return 0.0 }
   impact = squareness * @motion.millimeters_a_second()
-  @heading = angle_of(direction + normal * (2.0 * squareness))
 
   // Only a rolling coin has to face the way that it's going.
   is_swung = @state() == :rolling
+  rebound = if is_swung { max(squareness, least_rebound) } else { squareness }
+  @heading = angle_of(direction + normal * (squareness + rebound))
   contact = if is_swung { contact_for(@heading, @motion.turn) } else { @motion.contact }
   if is_swung { @swung_at = @age }
-  @motion.knock(contact, (squareness * 100.0).to_int_clamped(0, 100))
+  @motion.knock(contact, (rebound * 100.0).to_int_clamped(0, 100))
   impact
 }
 

@@ -13,9 +13,6 @@ const catch_up = 3.0
 // Frames come in steps, so a new rate is reached over about this many seconds.
 const glide_time = 0.008
 
-// A contact point is at the front if it's within this share of a lap.
-const front_margin = 0.03
-
 // Bumps that come faster than this many a second blur into the hiss.
 const fastest_bumps = 5000.0
 
@@ -25,9 +22,6 @@ pub type Voice {
   sample_rate: F64,
   // Where the contact point is, in laps from the front of the counter.
   lap: F64,
-  // Whether a knock has left it at the front. Rolling along the back rail does that over and over,
-  // and those aren't laps, so they get no taps.
-  is_pinned: Bool = false,
   // How far it is from one bump of the edge to the next.
   bump: F64 = 0.0,
   // These are per second. Each rate glides toward the one that's wanted.
@@ -76,10 +70,7 @@ pub fn Voice.follow(edit self, whir: Whir, pace: F64) {
   }
 
   // Steering would take a second to make up the jump of a knock, and tap at the wrong times.
-  is_swung = whir.swung_at != @whir.swung_at
-  if is_swung { @lap = lap_of(whir) }
-  is_at_front = min(lap_of(whir), 1.0 - lap_of(whir)) < front_margin
-  @is_pinned = is_at_front and (is_swung or @is_pinned)
+  if whir.swung_at != @whir.swung_at { @lap = lap_of(whir) }
 
   behind = (lap_of(whir) - @lap + 0.5).floor_mod(1.0) - 0.5
   @wanted_lap_rate = rate_of(whir) * pace + @climb * glide_time + catch_up * behind
@@ -130,7 +121,7 @@ fn Voice.next_push(edit self, forces: Forces) -> F64 {
   var push = forces.hiss * swell * grit
   if not 0.0 <= @lap < 1.0 {
     @lap -= @lap.floor()
-    if not @is_pinned { push += forces.tap }
+    push += forces.tap
   }
 
   if @bump >= 1.0 {

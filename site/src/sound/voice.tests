@@ -14,13 +14,9 @@ const samples_a_millisecond = 48
 data Recording {
   frame: Int,
   samples: List<F64> = [],
-  // When the contact point passed the front of the counter, and those of its passes that came of a
-  // knock's leaving it within 11° of there.
+  // When the contact point passed the front of the counter, and when a knock made it jump.
   passes: List<Int> = [],
-  false_laps: List<Int> = [],
-  // When a knock made the contact point jump, and how far it has gone since the last was shown.
   swings: List<Int> = [],
-  since_swing: Int = full_lap,
   // When the coin changed slabs, and when it fell flat.
   seams: List<Int> = [],
   stops: List<Int> = [],
@@ -33,16 +29,11 @@ fn Recording.watch(edit self, before: Coin, after: Coin, now: Int, slowness: Int
   step = after.motion.turn.sign * after.motion.whirl
   to_front = full_lap / 4 - before.motion.contact
   if (to_front > 0) != (to_front > step) {
-    pass = now - slowness + slowness * to_front / step
-    @passes.push(pass)
-    if @since_swing < full_lap * 11 / 360 { @false_laps.push(pass) }
+    @passes.push(now - slowness + slowness * to_front / step)
   }
 
   if after.motion.contact != (before.motion.contact + step).floor_mod(full_lap) {
     @swings.push(now)
-    @since_swing = 0
-  } else if now > (@swings.last() else 0).round_up(@frame) {
-    @since_swing += after.motion.whirl
   }
 
   if after.surface() != before.surface() { @seams.push(now) }
@@ -148,7 +139,7 @@ fn Recording.strays(self, tolerance: Int = 3) -> List<Int> {
   for pass in @passes {
     match taps.find_where(tap => (tap - pass).abs() <= tolerance) {
       some(i) => _ = taps.remove(i)
-      none => if not @false_laps.has(pass) { unheard.push(pass) }
+      none => unheard.push(pass)
     }
   }
 
@@ -261,7 +252,7 @@ test "a roll that topples all at once after six knocks is still within 4 ms" {
   expect recording.swings.size == 6 and recording.strays(tolerance: 4) == []
 }
 
-test "a coin that rolls along the back rail doesn't rattle, though it touches at the front" {
+test "a coin that's rolled along the back rail skips off it, with one tap for each arc" {
   place = point(-58.5, -68)
   flick = Flick {
     kind: :tide,
@@ -273,7 +264,6 @@ test "a coin that rolls along the back rail doesn't rattle, though it touches at
   }
 
   recording = record([flick], frame: each(8, 16, 33))
-  expect recording.swings.count(swing => swing < 1800) > 1300
-  expect recording.taps().count(tap => tap < 1800) <= 1
-  expect recording.strays(tolerance: 8) == []
+  expect recording.swings.size == 9 and recording.taps().count(tap => tap < 1400) == 9
+  expect recording.strays() == []
 }
