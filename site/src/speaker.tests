@@ -97,6 +97,15 @@ test "each whir is at its own spark, on the counter and in the close-up, even on
   }
 }
 
+test "on a phone, a coin at the top right is heard on the right" {
+  tab = open_with_sol(true)
+  tab.finger_down(coins, 300.0, 70.0)
+  tab.finger_up()
+  wait(400ms)
+  [whir] = last_cue().whirs else panic("one coin is moving")
+  expect whir.source.surface == :wood and whir.source.pan > 0.3
+}
+
 test "the close-up's spark stays at the whir while a coin spins or rolls away" {
   set_time_limit(120s)
   is_turned = each(false, true)
