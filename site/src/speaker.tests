@@ -39,13 +39,13 @@ test "the whir is at the spark that's drawn, and ends with a slap" {
 
 // Where a coin is drawn, worked out without the page's cameras. `center` is the pixel beneath it,
 // `scale` is pixels for each millimeter, and `squash` is how much a depth is foreshortened.
-data View { canvas: Text, center: Point, scale: F64, squash: F64, is_turned: Bool }
+data View { canvas: Text, center: Point, scale: F64, squash: F64 }
 
-fn close_up_view(tab: BrowserTab, is_turned: Bool) -> View {
+fn close_up_view(tab: BrowserTab) -> View {
   canvas = css("#close-up")
   box = tab.bounding_box(canvas)
   center = point(box.width / 2.0, box.height * 0.75)
-  View { canvas, center, scale: box.height / 60.0, squash: 0.4794, is_turned }
+  View { canvas, center, scale: box.height / 60.0, squash: 0.4794 }
 }
 
 fn open_with_sol(is_phone: Bool) -> BrowserTab {
@@ -60,10 +60,7 @@ fn open_with_sol(is_phone: Bool) -> BrowserTab {
 // Nothing on a Sol is white or blue. The spark's white heart is about a millimeter across.
 fn expect_spark(tab: BrowserTab, view: View, whir: Whir) {
   reach = toward(radians(whir.contact)) * (19.0 * whir.tilt.cos())
-
-  // A turned counter has its stone at the bottom, and its front on the left.
-  seen = if view.is_turned { point(-reach.y, reach.x) } else { reach }
-  at = view.center + seen * point(1.0, view.squash) * view.scale
+  at = view.center + reach * point(1.0, view.squash) * view.scale
   heart = tab.color_at(view.canvas, at.x, at.y)
   expect heart.r > 220 and heart.b > 240
   for side in [point(1, 0), point(0, 1), point(-1, 0), point(0, -1)] {
@@ -90,10 +87,11 @@ test "each whir is at its own spark, on the counter and in the close-up, even on
     whirs = last_cue().whirs
     expect whirs.map(whir => whir.source.surface) == [:wood, :stone]
     for i, center in centers {
-      expect_spark(tab, View { canvas: coins, center, scale, squash: 0.7895, is_turned }, whirs[i])
+      expect_spark(tab, View { canvas: coins, center, scale, squash: 0.7895 }, whirs[i])
+      expect whirs[i].source.pan.is_near((center.x - box.width / 2.0) / scale / 156.0, 0.01)
     }
 
-    expect_spark(tab, close_up_view(tab, is_turned), whirs[1])
+    expect_spark(tab, close_up_view(tab), whirs[1])
   }
 }
 
@@ -106,16 +104,17 @@ test "on a phone, a coin at the top right is heard on the right" {
   expect whir.source.surface == :wood and whir.source.pan > 0.3
 }
 
-test "the close-up's spark stays at the whir while a coin spins or rolls away" {
+test "the close-up's spark stays at the whir as a coin spins or rolls, and a phone is turned" {
   set_time_limit(120s)
-  is_turned = each(false, true)
-  tab = open_with_sol(is_turned)
+  tab = open_with_sol(each(false, true))
   for key in ["s", "r"] {
     tab.press(key)
-    for _ in 0..6 {
+    for frame in 0..6 {
+      if frame == 2 { tab.resize(800, 390, pixel_ratio: 3.0) }
+      if frame == 4 { tab.resize(390, 800, pixel_ratio: 3.0) }
       wait(200ms)
       whir = last_cue().whirs.last() else panic("a coin is moving")
-      expect_spark(tab, close_up_view(tab, is_turned), whir)
+      expect_spark(tab, close_up_view(tab), whir)
     }
   }
 }
