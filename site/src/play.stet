@@ -4,10 +4,11 @@ import ./book
 import ./picture/marks { Marks }
 import ./rules/coin { Flick }
 import ./rules/counter { Counter, shortest_fall_time }
-import ./rules/plane { point }
+import ./rules/plane { bearing_of, point }
 import ./rules/trace { Trace }
 import ./sound/cue { Cue }
 import ./speaker { Speaker }
+import ./stage
 
 // A hidden tab gets no frames, so a longer gap than this is taken as a pause.
 const longest_frame = 250.0
@@ -95,7 +96,8 @@ fn pass(milliseconds: F64) {
   if @counter.find(@trace.id) is some(coin) { @trace.note(coin) }
   events = @counter.take_events()
   @marks.update(@clock, @counter.coins, events)
-  Speaker.play(if @has_sound { Cue(@counter.coins, events, @pace) } else { Cue {} })
+  yaw = bearing_of(stage.camera?.yaw else 0.0)
+  Speaker.play(if @has_sound { Cue(@counter.coins, events, @pace, yaw) } else { Cue {} })
   for event in events {
     is_visitors = event.coin.id >= opening_flicks.size
     if is_visitors and event.is_ending() { book.enter(event) }

@@ -2,18 +2,20 @@
 import ../rules/coin { Coin }
 import ../rules/counter { Cause, Event }
 import ../rules/currency { Kind }
-import ../rules/motion { Bearing }
+import ../rules/motion { Bearing, full_lap }
+import ../rules/plane { radians, toward }
 import ../rules/surface { Surface, half_length }
 
-// `pan` runs from -1 at the wooden end of the counter to 1 at the stone end.
+// `pan` is how far to the viewer's right the coin is, where 1 is half the counter's length.
 pub data Source { id: Int, kind: Kind, surface: Surface, pan: F64 }
 
-// `whirl` is negative if the contact point goes counterclockwise. `age` and `swung_at` are the
-// coin's own.
+// `contact` is as it's seen, with the counter turned by `yaw`. `whirl` is negative if the contact
+// point goes counterclockwise. `age` and `swung_at` are the coin's own.
 pub data Whir {
   source: Source,
   age: Int,
   swung_at: Int,
+  yaw: Bearing,
   contact: Bearing,
   whirl: Int,
   rim_rate: F64,
@@ -25,9 +27,10 @@ pub data Strike { source: Source, cause: Cause }
 // `pace` is how fast time is passing on the counter, where 1 is usual.
 pub data Cue { whirs: List<Whir> = [], strikes: List<Strike> = [], pace: F64 = 1.0 }
 
-pub fn Cue.new(coins: [Coin], events: [Event], pace: F64) -> Cue {
-  // Each moving coin has one whir, and a flat coin has none. A whir is at its coin's contact point,
-  // and goes round at that point's rate.
+// `yaw` is how far the counter is turned on the screen.
+pub fn Cue.new(coins: [Coin], events: [Event], pace: F64, yaw: Bearing) -> Cue {
+  // Each moving coin has one whir, and a flat coin has none. A whir is where its coin's contact
+  // point is seen, and goes round at that point's rate.
   spec moving = coins.filter(coin => coin.motion.tilt > 0)
   claim result.whirs.size == moving.size
   claim every i, coin in moving {
@@ -37,7 +40,8 @@ pub fn Cue.new(coins: [Coin], events: [Event], pace: F64) -> Cue {
       and whir.source.surface == coin.surface()
       and whir.age == coin.age
       and whir.swung_at == coin.swung_at
-      and whir.contact == coin.motion.contact
+      and whir.yaw == yaw
+      and whir.contact == (coin.motion.contact + yaw) % full_lap
       and whir.whirl == coin.motion.turn.sign * coin.motion.whirl
   }
 
@@ -52,23 +56,25 @@ pub fn Cue.new(coins: [Coin], events: [Event], pace: F64) -> Cue {
 
   claim identical(result.pace, pace)
 
-  whirs = coins.filter(coin => coin.is_moving()).map(whir_of)
-  strikes = events.map(event => Strike { source: source_of(event.coin), cause: event.cause })
+  whirs = coins.filter(coin => coin.is_moving()).map(coin => whir_of(coin, yaw))
+  strikes = events.map(event => Strike { source: source_of(event.coin, yaw), cause: event.cause })
   Cue { whirs, strikes, pace }
 }
 
-fn whir_of(coin: Coin) -> Whir {
+fn whir_of(coin: Coin, yaw: Bearing) -> Whir {
   Whir {
-    source: source_of(coin),
+    source: source_of(coin, yaw),
     age: coin.age,
     swung_at: coin.swung_at,
-    contact: coin.motion.contact,
+    yaw,
+    contact: (coin.motion.contact + yaw) % full_lap,
     whirl: coin.motion.turn.sign * coin.motion.whirl,
     rim_rate: coin.rim_rate(),
     tilt: coin.tilt(),
   }
 }
 
-fn source_of(coin: Coin) -> Source {
-  Source { id: coin.id, kind: coin.kind, surface: coin.surface(), pan: coin.place.x / half_length }
+fn source_of(coin: Coin, yaw: Bearing) -> Source {
+  pan = coin.place.rotate(toward(radians(yaw))).x / half_length
+  Source { id: coin.id, kind: coin.kind, surface: coin.surface(), pan }
 }

@@ -3,7 +3,7 @@ import math { tau }
 import ../rules/coin { Coin, Flick }
 import ../rules/counter { Counter }
 import ../rules/currency { Kind }
-import ../rules/motion { Throw, Turn }
+import ../rules/motion { Throw, Turn, full_lap }
 import ../rules/plane { point, radians, toward }
 import ../rules/surface { Surface }
 
@@ -26,7 +26,7 @@ fn Studio.record(edit self, frames: Int) -> List<F64> {
   var block = List.filled(2 * 960, F32(0.0))
   for _ in 0..frames {
     events = @counter.take_events()
-    @synth.hear(Cue(@counter.coins, events, @pace))
+    @synth.hear(Cue(@counter.coins, events, @pace, 0))
     for start in 0..block.size by 240 { @synth.fill(edit block[start..start + 240]) }
     for pair in block.chunks(2) { samples.push(F64(pair[0] + pair[1]) / 2.0) }
     @counter.advance((20.0 * @pace).to_int_clamped(0))
@@ -90,6 +90,20 @@ test "a tap is heard each time that the contact point passes the front, at eithe
   taps = taps_in(studio.record(225 * slowness))
   expect taps.size == passes.size and taps.size > 55
   for i, tap in taps { expect (tap - passes[i] * slowness).abs() <= 8 }
+}
+
+test "the whir sways to the side where the contact point is seen" {
+  (yaw, right) = each((0, point(1, 0)), (full_lap / 4, point(0, -1)))
+  var Studio { counter, synth, .. } = studio_with(:sol, :glass, turn: each(Turn.all))
+  var block = List.filled(2 * 240, F32(0.0))
+  for _ in 0..200 {
+    synth.hear(Cue(counter.coins, [], 0.2, yaw))
+    synth.fill(edit block)
+    side = toward(radians(counter.coins[0].motion.contact)).dot(right)
+    lean = block.chunks(2).list().sum(pair => F64(pair[1].abs() - pair[0].abs()))
+    if side.abs() > 0.2 { expect (lean > 0.0) == (side > 0.0) }
+    counter.advance(1)
+  }
 }
 
 test "the whir swells to the end, and then there's silence" {

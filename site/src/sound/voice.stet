@@ -20,7 +20,7 @@ pub type Voice {
   whir: Whir,
   body: Body,
   sample_rate: F64,
-  // Where the contact point is, in laps from the front of the counter.
+  // Where the contact point is, in laps from where it's nearest the viewer.
   lap: F64,
   // How far it is from one bump of the edge to the next.
   bump: F64 = 0.0,
@@ -69,8 +69,9 @@ pub fn Voice.follow(edit self, whir: Whir, pace: F64) {
     @climb = (rate_of(whir) - rate_of(@whir)) * pace / seconds
   }
 
-  // Steering would take a second to make up the jump of a knock, and tap at the wrong times.
-  if whir.swung_at != @whir.swung_at { @lap = lap_of(whir) }
+  // Steering would take a second to make up the jump of a knock or of a turned phone, and tap at
+  // the wrong times.
+  if whir.swung_at != @whir.swung_at or whir.yaw != @whir.yaw { @lap = lap_of(whir) }
 
   behind = (lap_of(whir) - @lap + 0.5).floor_mod(1.0) - 0.5
   @wanted_lap_rate = rate_of(whir) * pace + @climb * glide_time + catch_up * behind
@@ -115,7 +116,7 @@ fn Voice.next_push(edit self, forces: Forces) -> F64 {
   @noise = @noise *% 1_664_525 +% 1_013_904_223
   grit = F64(@noise) / 2_147_483_648.0 - 1.0
 
-  // Everything swells as the contact point swings past the front of the counter.
+  // Everything swells as the contact point swings past the viewer.
   nearness = 2.0 * @lap - 1.0
   swell = 0.3 + 1.4 * nearness * nearness
   var push = forces.hiss * swell * grit

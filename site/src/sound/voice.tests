@@ -2,7 +2,7 @@
 import ../rules/coin { Coin, Flick }
 import ../rules/counter { Counter }
 import ../rules/currency { Kind }
-import ../rules/motion { Percent, Throw, Turn }
+import ../rules/motion { Bearing, Percent, Throw, Turn }
 import ../rules/plane { point }
 import ../rules/surface { Surface }
 import ./cue { Cue }
@@ -14,7 +14,9 @@ const samples_a_millisecond = 48
 data Recording {
   frame: Int,
   samples: List<F64> = [],
-  // When the contact point passed the front of the counter, and when a knock made it jump.
+  // How far the counter is turned on the screen.
+  yaw: Bearing = 0,
+  // When the contact point passed the viewer, and when a knock made it jump.
   passes: List<Int> = [],
   swings: List<Int> = [],
   // When the coin changed slabs, and when it fell flat.
@@ -27,7 +29,7 @@ data Recording {
 // Notes what a coin did in the tick that has just taken `slowness` milliseconds.
 fn Recording.watch(edit self, before: Coin, after: Coin, now: Int, slowness: Int) {
   step = after.motion.turn.sign * after.motion.whirl
-  to_front = full_lap / 4 - before.motion.contact
+  to_front = full_lap / 4 - (before.motion.contact + @yaw) % full_lap
   if (to_front > 0) != (to_front > step) {
     @passes.push(now - slowness + slowness * to_front / step)
   }
@@ -43,20 +45,22 @@ fn Recording.watch(edit self, before: Coin, after: Coin, now: Int, slowness: Int
 
 // Plays until the coins are flat, with a cue every `frame` milliseconds. The chimes and the clicks
 // of the ridges are left out, since they'd be taken for taps. With `only`, just that coin is heard
-// and watched.
+// and watched. Every `turn_time` milliseconds, the counter is turned as on a phone, or back.
 fn record(
   flicks: [Flick],
   frame: Int = 16,
   slowness: Int = 1,
   only: Int? = none,
   stated_rate: F64 = 48_000.0,
+  turn_time: Int? = none,
 ) -> Recording {
   var counter = Counter(), synth = Synth(stated_rate), recording = Recording { frame }, now = 0
   var block = List.filled(2 * samples_a_millisecond, F32(0.0))
   for flick in flicks { _ = counter.flick(flick) }
   while not counter.is_still() {
     if now % frame == 0 {
-      var cue = Cue(counter.coins, [], 1.0 / F64(slowness))
+      if turn_time is some(time) { recording.yaw = now / time % 2 * full_lap / 4 }
+      var cue = Cue(counter.coins, [], 1.0 / F64(slowness), recording.yaw)
       cue.whirs.retain(whir => only is none or only == whir.source.id)
       for edit whir in cue.whirs { whir.rim_rate = 0.0 }
       synth.hear(cue)
@@ -195,6 +199,12 @@ test "the taps keep time on a sound card whose clock is a thousandth fast or slo
   // If the voice didn't steer, it would end this twenty milliseconds out.
   expect recording.stops[0] > 20_000
   expect recording.strays() == []
+}
+
+test "the taps stay on the viewer's side each time that a phone is turned" {
+  flick = Flick { kind: :sol, place: point(0, 0), throw: :drop, strength: 0, turn: each(Turn.all) }
+  recording = record([flick], turn_time: 700)
+  expect recording.passes.size > 60 and recording.strays() == []
 }
 
 // Twelve coins of every kind and throw, which start in a huddle.
