@@ -184,3 +184,60 @@ test "the knock of the wood stops when a coin rolls onto the glass" {
   expect knock.sum(hertz => strength_at(on_wood, hertz))
     > 5.0 * knock.sum(hertz => strength_at(on_glass, hertz))
 }
+
+// The next sample in mono, as it was before the synthesizer kept it from clipping.
+fn next_sample(edit synth: Synth) -> F64 {
+  var pair = List.filled(2, F32(0.0))
+  synth.fill(edit pair)
+  pair.sum(sample => F64(sample) / (1.0 - F64(sample).powi(2)).sqrt()) / 2.0
+}
+
+// How far hearing a cue moves the very next sample, apart from the sounds that it starts. It's
+// tried at two samples in a row, since a tap may fall on one of them.
+fn jump_at(take synth: Synth, cue: Cue) -> F64 {
+  new_whirs = cue.whirs.filter(whir => not synth.voices.any(voice => voice.follows(whir)))
+  var least = 1.0
+  for _ in 0..2 {
+    var told = copy synth, started = Synth(48_000.0)
+    told.hear(cue)
+    started.hear(Cue { ..cue, whirs: new_whirs })
+    jump = next_sample(edit told) - next_sample(edit started) - next_sample(edit synth)
+    least = min(least, jump.abs())
+  }
+
+  least
+}
+
+// Plays as `record` does, and returns the largest jump. The pans and the knocks' swings are left
+// out, since they move a sound without ending it.
+fn Studio.largest_jump(edit self, frames: Int) -> F64 {
+  var largest = 0.0, block = List.filled(2 * 960, F32(0.0))
+  for _ in 0..frames {
+    events = @counter.take_events()
+    var cue = Cue(@counter.coins, events, 1.0, 0)
+    for edit whir in cue.whirs { (whir.source.pan, whir.swung_at) = (0.0, -1) }
+    largest = max(largest, jump_at(@synth, cue))
+    @synth.hear(cue)
+    @synth.fill(edit block)
+    @counter.advance(20)
+  }
+
+  largest
+}
+
+test "a coin crosses a seam without a click" {
+  var studio = studio_with(each(Kind.all), each(Surface.wood, Surface.glass), throw: :roll)
+  slab = studio.counter.coins[0].surface()
+  expect studio.largest_jump(20) < 0.02
+  expect studio.counter.coins[0].surface() != slab
+}
+
+test "a crowd of knocks doesn't cut off the ring of an earlier one" {
+  var studio = Studio { counter: Counter(), synth: Synth(48_000.0) }
+  for i in 0..12 {
+    flick = Flick { kind: :moon, place: point(0, 0), throw: :roll, strength: 100, heading: F64(i) }
+    _ = studio.counter.flick(flick)
+  }
+
+  expect studio.largest_jump(5) < 0.02
+}
