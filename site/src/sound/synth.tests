@@ -241,3 +241,29 @@ test "a crowd of knocks doesn't cut off the ring of an earlier one" {
 
   expect studio.largest_jump(5) < 0.02
 }
+
+type Step = flick(Kind, Surface, Throw, u8) | slap(Choice) | pick_up(Choice) | wait(Choice)
+type Choice = Int where 0 <= it < 12
+type Steps = List<Step> where it.size <= 24
+
+// A choice is of a coin, or of how many frames to play.
+fn take_step(edit counter: Counter, step: Step) {
+  match step {
+    :flick(kind, slab, throw, heading) => {
+      place = slab.center() + point(30, 0)
+      _ = counter.flick(Flick { kind, place, throw, strength: 100, heading: F64(heading) })
+    }
+    :slap(choice) => if counter.coins.get(choice)?.id is some(id) { counter.slap(id) }
+    :pick_up(choice) => if counter.coins.get(choice)?.id is some(id) { counter.pick_up(id) }
+    :wait(_) => {}
+  }
+}
+
+test "whatever happens on the counter, no sound is cut off with a click" (steps: Steps) {
+  set_time_limit(120s)
+  var studio = Studio { counter: Counter(), synth: Synth(48_000.0) }
+  for step in steps + [Step.wait(11)] {
+    take_step(edit studio.counter, step)
+    if step is :wait(frames) { expect studio.largest_jump(frames) < 0.02 }
+  }
+}

@@ -19,8 +19,7 @@ data Recording {
   // When the contact point passed the viewer, and when a knock made it jump.
   passes: List<Int> = [],
   swings: List<Int> = [],
-  // When the coin changed slabs, and when it fell flat.
-  seams: List<Int> = [],
+  // When the coin fell flat.
   stops: List<Int> = [],
   // In laps a second.
   fastest: F64 = 0.0,
@@ -38,7 +37,6 @@ fn Recording.watch(edit self, before: Coin, after: Coin, now: Int, slowness: Int
     @swings.push(now)
   }
 
-  if after.surface() != before.surface() { @seams.push(now) }
   if before.is_moving() and not after.is_moving() { @stops.push(now) }
   @fastest = max(@fastest, after.motion.laps_a_second())
 }
@@ -136,18 +134,13 @@ fn Recording.taps(self) -> List<Int> {
 // Pairs each tap with one pass, and returns the times of those that are left over. The fastest laps
 // take just over 6 ms, so at the usual tolerance a tap can't be paired with the wrong lap.
 fn Recording.strays(self, tolerance: Int = 3) -> List<Int> {
-  // The old slab's ring is cut off at the first frame past a seam. That jolt isn't a tap, but it
-  // can hide one.
-  cuts = @seams.map(seam => seam.round_up(@frame))
-  var taps = @taps().filter(tap => not cuts.has(tap)), unheard = List<Int>()
+  var taps = @taps(), unheard = List<Int>()
   for pass in @passes {
     match taps.find_where(tap => (tap - pass).abs() <= tolerance) {
       some(i) => _ = taps.remove(i)
       none => unheard.push(pass)
     }
   }
-
-  unheard.retain(pass => not cuts.any(cut => (cut - pass).abs() <= tolerance))
 
   // A tap can't come late if its coin has stopped by then.
   unheard.retain(pass => not @stops.any(stop => 0 <= stop - pass <= tolerance))
