@@ -32,6 +32,8 @@ fn tones_and_strength(strike: Strike) -> (List<Tone>, F64) {
 
 pub fn Chime.stop(edit self) { @body.damp() }
 
+pub fn Chime.is_stopped(self) -> Bool { @body.is_damped }
+
 pub fn Chime.is_over(self) -> Bool { @samples_left <= 0.0 or @body.is_silent() }
 
 pub fn Chime.sound(edit self, edit mix: [F32]) {

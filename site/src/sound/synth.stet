@@ -3,6 +3,7 @@ import ./chime { Chime }
 import ./cue { Cue, Strike }
 import ./voice { Voice }
 
+// Past this many, the oldest is faded out.
 const most_chimes = 24
 
 // A hidden tab gets no frames, so its coins stand still. Their whirs stop after this many seconds.
@@ -40,7 +41,11 @@ fn Synth.strike(edit self, strike: Strike) {
     if strike.cause == :slapped and chime.source.id == strike.source.id { chime.stop() }
   }
 
-  if @chimes.size == most_chimes { _ = @chimes.remove(0) }
+  if @chimes.count(chime => not chime.is_stopped()) == most_chimes
+      and @chimes.find_where(chime => not chime.is_stopped()) is some(oldest) {
+    @chimes[oldest].stop()
+  }
+
   @chimes.push(Chime(strike, @sample_rate))
 }
 

@@ -19,6 +19,8 @@ const fastest_bumps = 5000.0
 pub type Voice {
   whir: Whir,
   body: Body,
+  // The bodies that it had on earlier slabs, while they fade.
+  left_behind: List<Body> = [],
   sample_rate: F64,
   // Where the contact point is, in laps from where it's nearest the viewer.
   lap: F64,
@@ -60,7 +62,10 @@ pub fn Voice.is_over(self) -> Bool { @body.is_silent() }
 // The sound card and the screen keep their own time, so the voice steers toward the contact point
 // that has just been drawn.
 pub fn Voice.follow(edit self, whir: Whir, pace: F64) {
-  if whir.source.surface != @whir.source.surface { @body = body_of(whir.source, @sample_rate) }
+  if whir.source.surface != @whir.source.surface {
+    @body.damp()
+    @left_behind.push(replace(edit @body, body_of(whir.source, @sample_rate)))
+  }
 
   // The last shiver quickens so steeply that a rate which held until the next frame would lose
   // whole laps. So it goes on climbing as it did over the last frame, and aims past its glide.
@@ -104,6 +109,9 @@ pub fn Voice.sound(edit self, edit mix: [F32]) {
   // The sound sways from side to side with the contact point.
   pan = @whir.source.pan - 0.2 * (tau * @lap).sin()
   @body.sound(force, pan, edit mix)
+  force.fill(0.0)
+  for edit body in @left_behind { body.sound(force, pan, edit mix) }
+  @left_behind.retain(body => not body.is_silent())
 }
 
 fn Voice.next_push(edit self, forces: Forces) -> F64 {
