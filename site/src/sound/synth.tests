@@ -7,7 +7,7 @@ import ../rules/motion { Throw, Turn, full_lap }
 import ../rules/plane { point, radians, toward }
 import ../rules/surface { Surface }
 
-type Studio { counter: Counter, synth: Synth, pace: F64 = 1.0 }
+type Studio { counter: Counter, synth: Synth, pace: F64 = 1.0, is_muted: Bool = false }
 
 fn studio_with(
   kind: Kind,
@@ -26,7 +26,7 @@ fn Studio.record(edit self, frames: Int) -> List<F64> {
   var block = List.filled(2 * 960, F32(0.0))
   for _ in 0..frames {
     events = @counter.take_events()
-    @synth.hear(Cue(@counter.coins, events, @pace, 0))
+    @synth.hear(if @is_muted { Cue {} } else { Cue(@counter.coins, events, @pace, 0) })
     for start in 0..block.size by 240 { @synth.fill(edit block[start..start + 240]) }
     for pair in block.chunks(2) { samples.push(F64(pair[0] + pair[1]) / 2.0) }
     @counter.advance((20.0 * @pace).to_int_clamped(0))
@@ -122,6 +122,14 @@ test "a slap silences a coin in a fifth of a second, even the ring of its flick"
   expect peak(studio.record(3)) > 0.05
   studio.counter.slap(0)
   _ = studio.record(10)
+  expect peak(studio.record(5)) == 0.0
+}
+
+test "switching the sound off, or clearing a coin away, silences even the ring of its flick" {
+  var studio = studio_with(:moon, :glass)
+  expect peak(studio.record(3)) > 0.05
+  if each(true, false) { studio.is_muted = true } else { studio.counter.pick_up(0) }
+  _ = studio.record(1)
   expect peak(studio.record(5)) == 0.0
 }
 
