@@ -275,3 +275,23 @@ test "whatever happens on the counter, no sound is cut off with a click" (steps:
     if step is :wait(frames) { expect studio.largest_jump(frames) < 0.02 }
   }
 }
+
+test "whatever has happened, muting or clearing the counter brings silence within a frame" (
+  steps: Steps,
+  is_muted: Bool,
+) {
+  set_time_limit(120s)
+  var studio = Studio { counter: Counter(), synth: Synth(48_000.0) }
+  for step in steps {
+    take_step(edit studio.counter, step)
+    if step is :wait(frames) { _ = studio.record(frames) }
+  }
+
+  studio.is_muted = is_muted
+  if not is_muted {
+    for id in studio.counter.coins.map(coin => coin.id) { studio.counter.pick_up(id) }
+  }
+
+  _ = studio.record(1)
+  expect peak(studio.record(2)) == 0.0
+}
