@@ -24,8 +24,14 @@ pub data Whir {
 
 pub data Strike { source: Source, cause: Cause }
 
-// `pace` is how fast time is passing on the counter, where 1 is usual.
-pub data Cue { whirs: List<Whir> = [], strikes: List<Strike> = [], pace: F64 = 1.0 }
+// Only the coins in `ids` are to be heard, so an empty cue asks for silence. `pace` is how fast
+// time is passing on the counter, where 1 is usual.
+pub data Cue {
+  ids: List<Int> = [],
+  whirs: List<Whir> = [],
+  strikes: List<Strike> = [],
+  pace: F64 = 1.0,
+}
 
 // `yaw` is how far the counter is turned on the screen.
 pub fn Cue.new(coins: [Coin], events: [Event], pace: F64, yaw: Bearing) -> Cue {
@@ -54,11 +60,12 @@ pub fn Cue.new(coins: [Coin], events: [Event], pace: F64, yaw: Bearing) -> Cue {
       and strike.source.kind == event.coin.kind
   }
 
+  claim result.ids == coins.map(coin => coin.id)
   claim identical(result.pace, pace)
 
   whirs = coins.filter(coin => coin.is_moving()).map(coin => whir_of(coin, yaw))
   strikes = events.map(event => Strike { source: source_of(event.coin, yaw), cause: event.cause })
-  Cue { whirs, strikes, pace }
+  Cue { ids: coins.map(coin => coin.id), whirs, strikes, pace }
 }
 
 fn whir_of(coin: Coin, yaw: Bearing) -> Whir {

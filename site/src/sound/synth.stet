@@ -6,7 +6,7 @@ import ./voice { Voice }
 // Past this many, the oldest is faded out.
 const most_chimes = 24
 
-// A hidden tab gets no frames, so its coins stand still. Their whirs stop after this many seconds.
+// A hidden tab gets no frames, so its coins stand still. They fall silent after this many seconds.
 const patience = 0.3
 
 pub type Synth {
@@ -34,6 +34,9 @@ pub fn Synth.hear(edit self, cue: Cue) {
   }
 
   for strike in cue.strikes { @strike(strike) }
+  for edit chime in @chimes {
+    if not cue.ids.has(chime.source.id) { chime.stop() }
+  }
 }
 
 fn Synth.strike(edit self, strike: Strike) {
