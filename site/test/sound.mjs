@@ -87,6 +87,22 @@ async function pointOnCounter(tab, across, down) {
   return { x: box.x + across * box.width, y: box.y + down * box.height };
 }
 
+// Presses these keys while the browser holds the sound back, as a phone does during a call. Returns
+// the first half second that's heard afterward.
+async function hearAfterCall(tab, keys) {
+  await tab.evaluate("ear.context.resume = () => Promise.reject(new Error()); ear.context.suspend()");
+  for (const key of keys) {
+    await tab.press(key);
+    for (let frame = 0; frame < 6; frame++) await tab.evaluate("new Promise(requestAnimationFrame)");
+  }
+  await sleep(300);
+  const start = await samplesSoFar(tab);
+  await tab.evaluate("delete ear.context.resume");
+  await tab.press("q");
+  await waitFor("the audio thread", async () => (await samplesSoFar(tab)) >= start + 24_000);
+  return soundSince(tab, start);
+}
+
 async function test(title, steps) {
   await withTab(ear, async (tab) => {
     await waitFor("the counter to be drawn", () => tab.evaluate("window.coins?.width > 300"));
@@ -129,4 +145,11 @@ await test("the sound comes back after it's switched off, or the browser suspend
   await tab.evaluate("ear.context.suspend()");
   await tab.press("s");
   await hearWhir(tab);
+});
+
+await test("coins that were slapped during a call don't all bang when it ends", async (tab) => {
+  await tab.press("s");
+  await hearWhir(tab);
+  const { left } = await hearAfterCall(tab, "rrrrx");
+  assert.equal(loudness(left), 0);
 });
