@@ -147,9 +147,13 @@ await test("the sound comes back after it's switched off, or the browser suspend
   await hearWhir(tab);
 });
 
-await test("coins that were slapped during a call don't all bang when it ends", async (tab) => {
-  await tab.press("s");
+await test("nothing that ended during a call is heard after it, and the whir comes back", async (tab) => {
+  // The coins are slapped, cleared away or muted, with and without others that were flicked first.
+  for (const keys of ["x", "c", "rrrrx", "sdc", "m"]) {
+    await tab.press("s");
+    await hear(tab, "a coin", ({ left }) => loudness(left) > 0.005);
+    assert(isSilent(await hearAfterCall(tab, keys)), `something was heard after the keys ${keys}`);
+  }
+  await hearAfterCall(tab, "mcs");
   await hearWhir(tab);
-  const { left } = await hearAfterCall(tab, "rrrrx");
-  assert.equal(loudness(left), 0);
 });
