@@ -73,6 +73,11 @@ task carry_cues {
   loop {
     await until @waiting is not none
     next = @waiting.take() else continue
-    await kept.run((edit it) => it.hear(next))
+    if context.state == :running {
+      await kept.run((edit it) => it.hear(next))
+    } else {
+      // Nothing is being played, so whatever it heard or held now would all burst out later.
+      await kept.run((edit it) => it = Synth(sample_rate))
+    }
   }
 }
