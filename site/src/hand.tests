@@ -25,6 +25,16 @@ test "holding spins a coin, and a touch slaps only that one" {
     is ["Moon, spinning on glass", "Moon, heads on stone" | "Moon, tails on stone"]
 }
 
+test "touching the top of a spinning coin slaps it, and not the flat one that's behind it" {
+  tab = open_counter()
+  for step in ["Clear", "Minnow"] { tab.click(step) }
+  press_for(tab, 110, -34, 0ms)
+  for step in ["Slap all", "Moon"] { tab.click(step) }
+  press_for(tab, 110, 0, 1s)
+  press_for(tab, 110, -30, 0ms)
+  expect listed(tab).size == 2 and tab.is_disabled("Slap all")
+}
+
 test "a drag rolls a coin that way, even if it ends off the counter" {
   tab = open_counter()
   point_over(tab, -65, 50)
