@@ -1,5 +1,6 @@
 import math { pi }
 import ../rules/coin { Flick }
+import ../rules/currency { Kind }
 import ../rules/motion { Throw, Turn }
 import ../rules/plane { point }
 import ./outline { outline }
@@ -43,4 +44,54 @@ test "a coin that leans toward the eye shows its underside, and its top once it'
   expect Pose(coin, camera).face_seen(top, camera) == seen
   coin.slap()
   expect Pose(coin, camera).face_seen(top, camera) == top
+}
+
+// Pixels all over both faces of a coin, out to its rim.
+fn pixels_on(coin: Coin, camera: Camera) -> List<Point> {
+  pose = Pose(coin, camera)
+  spots = [0.0, 0.5, 1.0].flat_map(share => outline(:smooth).map(at => pose.offset(at * share)))
+  [pose.lower, pose.upper].flat_map(center => spots.map(spot => camera.pixel(center + spot)))
+}
+
+fn flat_coin(id: Int, kind: Kind, place: Point) -> Coin {
+  var coin = Coin(id, Flick { kind, place, throw: :drop, strength: 0 })
+  coin.slap()
+  coin
+}
+
+test "a finger anywhere on a moving coin finds it, whatever lies flat around it" (
+  kind: Kind,
+  neighbor: Kind,
+  throw: Throw,
+  ticks: u16,
+  side: u8,
+) {
+  camera = each(Camera.fitting(900, 434), Camera.fitting(368, 552))
+  var coin = Coin(0, Flick { kind, place: point(0, 0), throw, strength: 0 })
+  for _ in 0..ticks / 8 {
+    if coin.motion.degrees() > 0.2 { coin.tick() }
+  }
+
+  coin.slide(-coin.place)
+  ring = List.filled_by(4, i => toward(F64(side) + F64(i) * pi / 2.0))
+  flat = ring.map(way => flat_coin(1, neighbor, way * F64(kind.radius + neighbor.radius)))
+  coins = flat[..2] + [coin] + flat[2..]
+  expect pixels_on(coin, camera).all(pixel => coin_at(pixel, coins, camera)?.id == 0)
+
+  // Once it's low, it no longer sweeps over its neighbors.
+  if coin.motion.degrees() < 10.0 {
+    for other in flat {
+      expect coin_at(camera.pixel(Pose(other, camera).upper), coins, camera)?.id == 1
+    }
+  }
+}
+
+test "a finger anywhere on a flat coin finds it, and one that's 5 mm clear of it doesn't" {
+  camera = each(Camera.fitting(900, 434), Camera.fitting(368, 552))
+  coin = flat_coin(0, each(Kind.all), point(20, -30))
+  expect pixels_on(coin, camera).all(pixel => coin_at(pixel, [coin], camera)?.id == 0)
+  for way in outline(:smooth) {
+    clear = camera.pixel(camera.spot(coin.place + way * (coin.radius() + 5.0)))
+    expect coin_at(clear, [coin], camera) is none
+  }
 }
