@@ -1,8 +1,9 @@
 // Where a coin's parts are in space. Everything that's drawn of a coin comes from its pose.
+import math { pi }
 import vectors { Vec3, vec3 }
 import ../rules/coin { Coin }
 import ../rules/currency { Face }
-import ../rules/plane { Point, radians, toward }
+import ../rules/plane { Point, point, radians, toward }
 import ./camera { Camera, Spot }
 
 const up: Spot = vec3(0.0, 0.0, 1.0)
@@ -46,19 +47,18 @@ pub fn Pose.face_seen(self, top: Face, camera: Camera) -> Face {
   if @normal.dot(camera.toward_eye()) >= 0.0 { top } else { top.other() }
 }
 
-// The coin that a finger lands on. A moving coin is a blur, so all that it sweeps through counts.
+// The coin that a finger lands on. Moving coins come first, since they're drawn over the flat ones.
 pub fn coin_at(pixel: Point, coins: [Coin], camera: Camera) -> Coin? {
-  var nearest: Coin? = none, least = 1.05
-  for coin in coins {
-    distance = if coin.is_moving() {
-      (camera.pixel(Pose(coin, camera).upper) - pixel).length() / camera.scale
-    } else {
-      (camera.place(pixel) - coin.place).length()
-    }
+  touched = coins.filter(coin => reach_to(pixel, coin, camera) <= 100)
+  touched.min_by(coin => (not coin.is_moving(), reach_to(pixel, coin, camera)))
+}
 
-    radii = distance / coin.radius()
-    if radii < least { (nearest, least) = (coin, radii) }
-  }
-
-  nearest
+// How far a pixel is from a coin's middle, as a percentage of the way to its outline. A moving coin
+// is a blur, so all that it sweeps through counts, and that's rounder the steeper it stands.
+fn reach_to(pixel: Point, coin: Coin, camera: Camera) -> Int {
+  pose = Pose(coin, camera)
+  offset = (pixel - camera.pixel(pose.lower.mix(pose.upper, 0.5))) / camera.scale
+  roundness = min(camera.elevation + coin.tilt(), pi / 2.0).sin()
+  outline = point(1.0, roundness) * (coin.radius() + coin.kind.thickness / 2.0)
+  (100.0 * (offset / outline).length()).to_int_clamped()
 }

@@ -1,8 +1,6 @@
-import math { pi }
 import ../rules/coin { Flick }
 import ../rules/currency { Kind }
 import ../rules/motion { Throw, Turn }
-import ../rules/plane { point }
 import ./outline { outline }
 
 fn coin_after(ticks: Int, throw: Throw, turn: Turn) -> Coin {
