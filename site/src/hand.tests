@@ -84,3 +84,14 @@ test "two fingers each throw their own coin" {
   tab.finger_up(finger: 2)
   expect listed(tab)[3..] == ["Moon, spinning on stone", "Moon, rolling on glass"]
 }
+
+test "a touch that's interrupted doesn't take away the coin that the mouse holds" {
+  tab = open_counter()
+  point_over(tab, 110, -50)
+  tab.pointer_down()
+  (x, y) = pixel_of(tab, 0, 55)
+  tab.finger_down(coins, x, y)
+  tab.cancel_touch()
+  tab.pointer_up()
+  expect listed(tab)[3..] == ["Moon, settling on stone"]
+}
