@@ -85,13 +85,23 @@ test "two fingers each throw their own coin" {
   expect listed(tab)[3..] == ["Moon, spinning on stone", "Moon, rolling on glass"]
 }
 
-test "a touch that's interrupted doesn't take away the coin that the mouse holds" {
+test "a held coin is thrown as its own pointer says, whatever another one does meanwhile" {
+  set_time_limit(120s)
   tab = open_counter()
-  point_over(tab, 110, -50)
-  tab.pointer_down()
-  (x, y) = pixel_of(tab, 0, 55)
-  tab.finger_down(coins, x, y)
-  tab.cancel_touch()
-  tab.pointer_up()
-  expect listed(tab)[3..] == ["Moon, settling on stone"]
+  for is_drag in [false, true] {
+    for other in ["lifts", "drags", "is interrupted"] {
+      tab.press("c")
+      point_over(tab, 110, -50)
+      tab.pointer_down()
+      (x, y) = pixel_of(tab, -110, 55)
+      tab.finger_down(coins, x, y)
+      if other == "drags" { tab.finger_move(coins, x, y - 90.0) }
+      wait(1s)
+      if other == "is interrupted" { tab.cancel_touch() } else { tab.finger_up() }
+      if is_drag { point_over(tab, 110, 0) }
+      tab.pointer_up()
+      expect listed(tab).size == if other == "is interrupted" { 1 } else { 2 }
+      expect listed(tab).last() == "Moon, {if is_drag { "rolling" } else { "spinning" }} on stone"
+    }
+  }
 }
