@@ -39,6 +39,9 @@ pub fn release(event: PointerEvent) {
   if @grips.swap_remove(event.id) is some(grip) { play.flick(grip.flick()) }
 }
 
+// The browser has taken one pointer away, and the others keep their coins.
+pub fn interrupt(event: PointerEvent) { _ = @grips.swap_remove(event.id) }
+
 // The coins that are held go back to the tray.
 pub fn cancel() { @grips.clear() }
 

@@ -50,7 +50,7 @@ pub view Stage() {
       on.pointerdown={if @camera is some(camera) { hand.press(event, camera) }}
       on.pointermove={if @camera is some(camera) { hand.drag(event, camera) }}
       on.pointerup={hand.release(event)}
-      on.pointercancel={hand.cancel()}
+      on.pointercancel={hand.interrupt(event)}
       // A long press winds up a spin, so it mustn't open a menu.
       on.contextmenu={if not hand.grips.is_empty() { event.prevent_default() }}
     ></canvas>
