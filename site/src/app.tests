@@ -19,6 +19,12 @@ test "the page fits a phone, a tablet and a laptop" {
   }
 }
 
+test "the whole counter can be seen at once on a phone that's held sideways" {
+  tab = open_counter()
+  tab.resize(844, 340)
+  expect tab.bounding_box(coins).height < 340.0
+}
+
 test "on a phone the counter is turned, with its wood at the top" {
   tab = open_counter()
   tab.resize(390, 800, pixel_ratio: 3.0)
