@@ -19,10 +19,18 @@ test "the page fits a phone, a tablet and a laptop" {
   }
 }
 
-test "the whole counter can be seen at once on a phone that's held sideways" {
+// A finger on the counter flicks a coin, so it needs somewhere else to scroll by.
+test "in any window the whole counter can be seen at once, with a finger's room to spare" {
+  set_time_limit(120s)
   tab = open_counter()
-  tab.resize(844, 340)
-  expect tab.bounding_box(coins).height < 340.0
+  for width in [320, 600, 844, 1920] {
+    for height in [340, 500, 800] {
+      tab.resize(width, height)
+      box = tab.bounding_box(coins)
+      expect box.height <= F64(height - 44)
+      expect box.width > 0.5 * F64(width) or box.height > 0.7 * F64(height)
+    }
+  }
 }
 
 test "on a phone the counter is turned, with its wood at the top" {
