@@ -134,6 +134,13 @@ pub fn Counter.slap(edit self, id: Int) {
     if coin.id == id { @coins[i].showing() == coin.top } else { identical(@coins[i], coin) }
   }
 
+  // It's still the same coin, in the same place, and its time stops there.
+  claim every i, coin in old @coins {
+    now = @coins[i]
+    (now.id, now.kind, now.age) == (coin.id, coin.kind, coin.age)
+      and identical(now.place, coin.place)
+  }
+
   claim has_one_ending_each(old self, self)
   claim has_true_endings(old self, self, :slapped)
 
@@ -166,6 +173,17 @@ spec fn have_fallen(before: [Coin], after: [Coin], fall: Int) -> Bool {
   }
 }
 
+// Whether each coin that's flat has been timed only while it moved.
+spec fn have_stopped_in_time(before: [Coin], after: [Coin], ticks: Int) -> Bool {
+  after.size == before.size and every i, coin in before {
+    if coin.motion.tilt == 0 {
+      after[i].age == coin.age
+    } else if after[i].motion.tilt == 0 {
+      coin.age < after[i].age <= coin.age + ticks
+    }
+  }
+}
+
 // Whether each coin that's still moving has had all of this time, with its contact point going
 // round at its whirl, and faster for every millisecond that it has been settling.
 spec fn have_whirled(before: [Coin], after: [Coin], ticks: Int) -> Bool {
@@ -185,6 +203,7 @@ pub fn Counter.advance(edit self, ticks: Size) {
   claim never panics
   claim have_fallen(old @coins, @coins, ticks * least_fall)
   claim have_whirled(old @coins, @coins, ticks)
+  claim have_stopped_in_time(old @coins, @coins, ticks)
 
   // No knock sends a coin back to an earlier state, so a flat coin stays flat.
   claim every i, coin in old @coins { Int(@coins[i].state()) >= Int(coin.state()) }
@@ -211,6 +230,7 @@ pub fn Counter.advance(edit self, ticks: Size) {
     }
 
     invariant have_whirled(old @coins, @coins, done)
+    invariant have_stopped_in_time(old @coins, @coins, done)
     invariant has_one_ending_each(old self, self)
     invariant has_true_endings(old self, self, :came_to_rest)
 

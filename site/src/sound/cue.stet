@@ -51,13 +51,14 @@ pub fn Cue.new(coins: [Coin], events: [Event], pace: F64, yaw: Bearing) -> Cue {
       and whir.whirl == coin.motion.turn.sign * coin.motion.whirl
   }
 
-  // Each event is struck once, on its own coin.
+  // Each event is struck once, on its own coin and slab.
   claim result.strikes.size == events.size
   claim every i, event in events {
     strike = result.strikes[i]
     identical(strike.cause, event.cause)
       and strike.source.id == event.coin.id
       and strike.source.kind == event.coin.kind
+      and strike.source.surface == event.coin.surface()
   }
 
   claim result.ids == coins.map(coin => coin.id)
