@@ -270,3 +270,19 @@ test "a coin that's rolled along the back rail skips off it, with one tap for ea
   expect recording.swings.size == 9 and recording.taps().count(tap => tap < 1400) == 9
   expect recording.strays() == []
 }
+
+test "the ridges click as often as the rim that's drawn brings one to the counter" {
+  (kind, throw) = (each(Kind.all), each(Throw.all))
+  var counter = Counter(), block = List.filled(2 * samples_a_millisecond, F32(0.0)), clicks = 0.0
+  _ = counter.flick(Flick { kind, place: Surface.wood.center(), throw, strength: 0 })
+  var voice = Voice(Cue(counter.coins, [], 1.0, 0).whirs[0], 1.0, 48_000.0)
+  while Cue(counter.coins, [], 1.0, 0).whirs.first() is some(whir) {
+    if whir.age % 16 == 0 { voice.follow(whir, 1.0) }
+    voice.sound(edit block)
+    clicks += voice.bump_rate / 1000.0
+    counter.advance(1)
+  }
+
+  bumps = counter.coins[0].rolled / tau * F64(kind.edge.bumps)
+  expect clicks.is_near(bumps, 0.04 * bumps)
+}
