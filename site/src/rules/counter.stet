@@ -234,8 +234,11 @@ pub fn Counter.advance(edit self, ticks: Size) {
     invariant has_one_ending_each(old self, self)
     invariant has_true_endings(old self, self, :came_to_rest)
 
+    // The two steps spare the prover a long search.
     @move_coins()
+    prove has_one_ending_each(old self, self)
     @part_coins()
+    prove has_one_ending_each(old self, self)
     @keep_within_rails()
   }
 }
