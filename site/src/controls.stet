@@ -3,19 +3,32 @@ import icons { Icon }
 import widgets/shortcuts { Command }
 import ./hand
 import ./play
-import ./rules/motion { Throw }
+import ./rules/motion { Percent, Throw }
 import ./rules/surface { Surface }
 import ./tray
 
 const button_strength = 60
+const full_strength = 100
 
-type Order = throw(Throw) | slap_all | clear | slow_motion | mute | put_back
+type Order =
+  | throw(Throw)
+  | throw_hard(Throw)
+  | slap_all
+  | slap_newest
+  | clear
+  | slow_motion
+  | mute
+  | put_back
 
 const commands: List<Command<Order>> = [
   Command { id: :throw(:spin), label: "Spin a coin", keys: "s" },
   Command { id: :throw(:roll), label: "Roll a coin", keys: "r" },
   Command { id: :throw(:drop), label: "Drop a coin on its rim", keys: "d" },
+  Command { id: :throw_hard(:spin), label: "Spin at full strength", keys: "shift+s" },
+  Command { id: :throw_hard(:roll), label: "Roll at full strength", keys: "shift+r" },
+  Command { id: :throw_hard(:drop), label: "Drop at full strength", keys: "shift+d" },
   Command { id: :slap_all, label: "Slap every coin", keys: "x" },
+  Command { id: :slap_newest, label: "Slap the newest moving coin", keys: "shift+x" },
   Command { id: :clear, label: "Clear the counter", keys: "c" },
   Command { id: :slow_motion, label: "Slow motion", keys: "z" },
   Command { id: :mute, label: "Sound on or off", keys: "m" },
@@ -27,16 +40,20 @@ var listener = shortcuts.Listener()
 
 fn run(order: Order) {
   match order {
-    :throw(throw) => {
-      place = play.counter.free_place(@slab)
-      play.flick(hand.fresh_luck().flick(tray.chosen, place, throw, button_strength))
-    }
+    :throw(throw) => throw_chosen(throw, button_strength)
+    :throw_hard(throw) => throw_chosen(throw, full_strength)
     :slap_all => for id in play.counter.coins.map(coin => coin.id) { play.slap(id) }
+    :slap_newest => if play.counter.newest_moving() is some(id) { play.slap(id) }
     :clear => for id in play.counter.coins.map(coin => coin.id) { play.pick_up(id) }
     :slow_motion => play.toggle_slow_motion()
     :mute => play.toggle_sound()
     :put_back => hand.cancel()
   }
+}
+
+fn throw_chosen(throw: Throw, strength: Percent) {
+  place = play.counter.free_place(@slab)
+  play.flick(hand.fresh_luck().flick(tray.chosen, place, throw, strength))
 }
 
 pub fn press_key(event: KeyEvent) {

@@ -42,3 +42,15 @@ pub fn press_for(tab: BrowserTab, x: F64, y: F64, time: Duration) {
   wait(time)
   tab.pointer_up()
 }
+
+// The coins' states, oldest first. A coin that shows either face is "flat".
+pub fn states_of(tab: BrowserTab) -> List<Text> {
+  listed(tab).map(coin => {
+    ["rolling", "spinning", "settling"].first_where(state => coin.contains(state)) else "flat"
+  })
+}
+
+// The ledger's heads and tails, added up.
+pub fn tallied(tab: BrowserTab) -> Int {
+  tab.texts(css(".tally"))[0].words().list().filter_map(word => word.to_int()).sum()
+}

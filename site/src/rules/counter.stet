@@ -41,6 +41,17 @@ pub fn Counter.find(self, id: Int) -> Coin? { @coins.first_where(coin => coin.id
 
 pub fn Counter.is_still(self) -> Bool { @coins.all(coin => not coin.is_moving()) }
 
+// The id of the most recently flicked coin that's still moving. Each flick gets a higher id.
+pub fn Counter.newest_moving(self) -> Int? {
+  claim (result is none) == every coin in @coins { coin.motion.tilt == 0 }
+  claim if result is some(id) {
+    @coins.any(coin => coin.id == id and coin.motion.tilt > 0)
+      and every coin in @coins { coin.id <= id or coin.motion.tilt == 0 }
+  }
+
+  @coins.last_where(coin => coin.is_moving())?.id
+}
+
 // Returns what has happened since it was last called.
 pub fn Counter.take_events(edit self) -> List<Event> {
   claim identical(result, old @events) and @events.is_empty()
