@@ -1,5 +1,7 @@
-import test_tabs { wait }
-import ./helpers { coins, color_over, listed, open_counter, pixel_of, point_over, press_for }
+import test_tabs { BrowserTab, wait }
+import ./helpers {
+  coins, color_over, listed, open_counter, pixel_of, point_over, press_for, states_of, tallied,
+}
 
 with test_tabs
 
@@ -104,4 +106,40 @@ test "a held coin is thrown as its own pointer says, whatever another one does m
       expect listed(tab).last() == "Moon, {if is_drag { "rolling" } else { "spinning" }} on stone"
     }
   }
+}
+
+fn open_with_spinning_moon() -> BrowserTab {
+  tab = open_counter()
+  tab.press("c")
+  press_for(tab, 110, 0, 1s)
+  tab
+}
+
+test "a double tap on a coin's foot or its top leaves it flat, and counts once" {
+  y = each(0.0, -35.0)
+  tab = open_with_spinning_moon()
+  press_for(tab, 110, y, 0ms)
+  wait(200ms)
+  press_for(tab, 110, y, 0ms)
+  expect states_of(tab) == ["flat"]
+  wait(400ms)
+  expect tallied(tab) == 1
+}
+
+test "in slow motion, a tap 0.6 s after a slap picks the coin up and drops it" {
+  tab = open_with_spinning_moon()
+  tab.click("Slow motion")
+  press_for(tab, 110, 0, 0ms)
+  wait(600ms)
+  expect states_of(tab) == ["flat"]
+  press_for(tab, 110, 0, 0ms)
+  expect listed(tab) == ["Moon, settling on stone"]
+}
+
+test "a tap far from a slap drops a coin, however soon it comes" {
+  tab = open_with_spinning_moon()
+  press_for(tab, 110, 0, 0ms)
+  wait(100ms)
+  press_for(tab, -110, 0, 0ms)
+  expect states_of(tab)[0] == "flat" and listed(tab)[1..] == ["Moon, settling on wood"]
 }
