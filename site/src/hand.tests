@@ -143,3 +143,86 @@ test "a tap far from a slap drops a coin, however soon it comes" {
   press_for(tab, -110, 0, 0ms)
   expect states_of(tab)[0] == "flat" and listed(tab)[1..] == ["Moon, settling on wood"]
 }
+
+type Gesture = tap | hold | drag
+
+// The mouse slaps a spinning Moon at (104, y), and later a finger presses some way from there.
+fn slap_and_press(tab: BrowserTab, y: F64, gap: Duration, away: (F64, F64), gesture: Gesture) {
+  for key in ["c", "s"] { tab.press(key) }
+  press_for(tab, 104, y, 0ms)
+  expect states_of(tab) == ["flat"]
+  wait(gap)
+  (left, top) = pixel_of(tab, 104.0 + away.0, y + away.1)
+  tab.finger_down(coins, left, top)
+  if gesture != :tap { wait(500ms) }
+  if gesture == :drag { tab.finger_move(coins, left - 90.0, top) }
+  tab.finger_up()
+}
+
+test "a press throws nothing just when it's within 0.4 s and 10 mm of a slap, at either pace" {
+  set_time_limit(240s)
+  tab = open_counter()
+  tab.click("Stone")
+  if each(false, true) { tab.click("Slow motion") }
+
+  // Once the coin is flat it lies under the first of these, and well clear of the second.
+  for (y, kept) in [(0.0, 0), (-35.0, 1)] {
+    for gesture in Gesture.all {
+      slap_and_press(tab, y, 390ms, (0.0, 0.0), gesture)
+      expect states_of(tab) == ["flat"]
+    }
+
+    for away in [(9.5, 0.0), (0.0, -9.5), (-6.7, 6.7)] {
+      slap_and_press(tab, y, 0ms, away, :tap)
+      expect states_of(tab) == ["flat"]
+    }
+
+    for (gap, away, gesture, state) in [
+      (410ms, (0.0, 0.0), Gesture.hold, "spinning"),
+      (0ms, (10.5, 0.0), Gesture.drag, "rolling"),
+      (0ms, (0.0, -10.5), Gesture.tap, "settling"),
+      (0ms, (-7.5, -7.5), Gesture.tap, "settling"),
+    ] {
+      slap_and_press(tab, y, gap, away, gesture)
+      expect states_of(tab) == List<Text>.filled(kept, "flat") + [state]
+    }
+  }
+}
+
+test "each slap has its own 0.4 s, which no other press shortens or lengthens" {
+  tab = open_counter()
+  for step in ["Clear", "Wood", "Spin", "Stone", "Spin"] { tab.click(step) }
+  press_for(tab, -104, 0, 0ms)
+  wait(150ms)
+  press_for(tab, 104, 0, 0ms)
+  wait(150ms)
+  for x in [-104.0, 104.0] { press_for(tab, x, 0, 0ms) }
+  expect states_of(tab) == ["flat", "flat"]
+  wait(150ms)
+  for x in [-104.0, 104.0] { press_for(tab, x, 0, 0ms) }
+  expect states_of(tab)[0] == "flat" and listed(tab)[1..] == ["Moon, settling on wood"]
+}
+
+test "the second tap can slap another moving coin, and the third then throws nothing" {
+  tab = open_counter()
+  tab.press("c")
+  for y in [45.0, 0.0] {
+    (left, top) = pixel_of(tab, 0, y)
+    tab.finger_down(coins, left, top, finger: 1 + Int(y == 0.0))
+  }
+
+  wait(600ms)
+  for finger in [1, 2] { tab.finger_up(finger: finger) }
+  for moving in [1, 0, 0] {
+    press_for(tab, 0, 5, 0ms)
+    expect states_of(tab).size == 2 and states_of(tab).count(state => state != "flat") == moving
+    wait(if moving == 1 { 100ms } else { 350ms })
+  }
+}
+
+test "a coin that a key has slapped can be picked up at once" {
+  tab = open_with_spinning_moon()
+  tab.press(each("x", "shift+x"))
+  press_for(tab, 110, 0, 0ms)
+  expect listed(tab) == ["Moon, settling on stone"]
+}
