@@ -7,27 +7,35 @@ import ./rules/currency { Face }
 import ./rules/grip { Grip, Luck }
 import ./rules/motion { Turn }
 import ./rules/plane { point }
+import ./rules/press { Press }
 import ./tray
 
 // The coin that each pointer holds.
 pub var grips = Map<Int, Grip>()
+
+// The latest presses that slapped a coin.
+var slaps: List<Press> = []
 
 pub fn fresh_luck() -> Luck {
   heading = tau * F64(Random.below(360)) / 360.0
   Luck { top: Face.all[Random.below(2)], turn: Turn.all[Random.below(2)], heading }
 }
 
-// A press slaps a moving coin, picks up a flat one, and otherwise takes one from the tray.
+// A press slaps a moving coin. Unless it's the second half of a double tap, it otherwise picks up a
+// flat one, or takes one from the tray.
 pub fn press(event: PointerEvent, camera: Camera) {
   if event.button != 0 or event.ctrl { return }
   pixel = point(event.x, event.y)
+  pressed = Press { place: camera.place(pixel), time: event.time_stamp }
   touched = coin_at(pixel, play.counter.coins, camera)
-  if touched is some(coin) {
-    if coin.is_moving() { return play.slap(coin.id) }
-    play.pick_up(coin.id)
+  if touched is some(coin) and coin.is_moving() {
+    @slaps = @slaps.filter(slap => pressed.is_soon_after(slap)) + [pressed]
+    return play.slap(coin.id)
   }
 
-  (kind, place) = (touched?.kind else tray.chosen, camera.place(pixel))
+  if @slaps.any(slap => pressed.repeats(slap)) { return }
+  if touched is some(coin) { play.pick_up(coin.id) }
+  (kind, place) = (touched?.kind else tray.chosen, pressed.place)
   @grips[event.id] = Grip { kind, luck: fresh_luck(), from: place, to: place }
 }
 

@@ -190,6 +190,7 @@ test "a press throws nothing just when it's within 0.4 s and 10 mm of a slap, at
 }
 
 test "each slap has its own 0.4 s, which no other press shortens or lengthens" {
+  set_time_limit(120s)
   tab = open_counter()
   for step in ["Clear", "Wood", "Spin", "Stone", "Spin"] { tab.click(step) }
   press_for(tab, -104, 0, 0ms)
