@@ -10,6 +10,7 @@ import ./pen { Pen, add_polygon, blank_sheet, briefly, hex }
 
 const texels_a_millimeter = 4.0
 const rail_width = 2.6
+pub const rail_height = 3
 const cabinet_margin = 8.0
 
 pub data Slab { surface: Surface, texture: HTMLCanvasElement }
@@ -55,6 +56,25 @@ pub fn at_height(pen: Pen, camera: Camera, height: F64, draw_level: fn()) {
   })
 }
 
+// Keeps what `draw_there` paints to the part of one slab that's seen over a rail of this height.
+pub fn within_slab(pen: Pen, camera: Camera, surface: Surface, rail: Int, draw_there: fn()) {
+  briefly(pen, () => {
+    clip_to(pen, camera, 0.0, surface.center().x, slab_width)
+    clip_to(pen, camera, F64(rail), 0.0, 2.0 * half_length)
+    draw_there()
+  })
+}
+
+// Clips to a level strip that runs from the back of the slabs to their front.
+fn clip_to(pen: Pen, camera: Camera, height: F64, middle: F64, width: F64) {
+  pen.begin_path()
+  at_height(pen, camera, height, () => {
+    pen.rect(middle - width / 2.0, -half_depth, width, 2.0 * half_depth)
+  })
+
+  pen.clip()
+}
+
 fn start_border(pen: Pen, margin: F64) {
   (x, y) = (half_length + margin, half_depth + margin)
   pen.begin_path()
@@ -74,7 +94,7 @@ fn draw_cabinet(pen: Pen, camera: Camera) {
 }
 
 fn draw_rail(pen: Pen, camera: Camera) {
-  for height in 0..=3 {
+  for height in 0..=rail_height {
     at_height(pen, camera, F64(height), () => {
       start_border(pen, rail_width / 2.0)
       pen.line_width = rail_width
@@ -84,7 +104,7 @@ fn draw_rail(pen: Pen, camera: Camera) {
         pen.shadow_blur = 5.0 * camera.scale
       }
 
-      if height == 3 { pen.stroke_style = polished_brass(pen) }
+      if height == rail_height { pen.stroke_style = polished_brass(pen) }
       pen.stroke()
     })
   }

@@ -3,8 +3,9 @@ import browser
 import math { tau }
 import ../rules/coin { Coin }
 import ../rules/plane { radians }
+import ../rules/surface { Surface }
 import ./camera { Camera }
-import ./countertop { at_height }
+import ./countertop { at_height, within_slab }
 import ./mint { Faces }
 import ./pen { Pen, hex, start_circle }
 import ./pose { Pose }
@@ -15,11 +16,14 @@ pub const spark = hex(0x6ff0ff)
 // A picture shows this many seconds of the contact point's path, as a camera's shutter would.
 const exposure = 1.0 / 30.0
 
-// `pace` is how fast time is passing, where 1 is usual.
-pub fn draw_coins(pen: Pen, camera: Camera, coins: [Coin], faces: Faces, pace: F64) {
-  for coin in coins {
-    solid.draw_shadow(pen, camera, coin)
-    solid.draw_reflection(pen, camera, coin)
+// `pace` is how fast time is passing, where 1 is usual. `rail` is the height of the rail that's
+// drawn in this view, which hides a strip of the slabs.
+pub fn draw_coins(pen: Pen, camera: Camera, coins: [Coin], faces: Faces, pace: F64, rail: Int = 0) {
+  for coin in coins { solid.draw_shadow(pen, camera, coin) }
+  for surface in Surface.all {
+    within_slab(pen, camera, surface, rail, () => {
+      for coin in coins { solid.draw_reflection(pen, camera, coin, surface) }
+    })
   }
 
   for coin in coins.sorted_by(

@@ -61,7 +61,8 @@ pub fn draw_shadow(pen: Pen, camera: Camera, coin: Coin) {
   }
 }
 
-pub fn draw_reflection(pen: Pen, camera: Camera, coin: Coin) {
+// The whole reflection, as bright as this slab would make it.
+pub fn draw_reflection(pen: Pen, camera: Camera, coin: Coin, surface: Surface) {
   pose = Pose(coin, camera)
   from = camera.pixel(pose.contact)
   fading = pen.create_radial_gradient(
@@ -73,7 +74,7 @@ pub fn draw_reflection(pen: Pen, camera: Camera, coin: Coin) {
     2.4 * coin.radius() * camera.scale,
   )
   color = luster(coin.kind.metal).body
-  fading.add_color_stop(0, color.css(polish(coin.surface())))
+  fading.add_color_stop(0, color.css(polish(surface)))
   fading.add_color_stop(1, color.css(0.0))
   pen.fill_style = fading
   fill_silhouette(
