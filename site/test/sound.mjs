@@ -1,91 +1,14 @@
 #!/usr/bin/env node
-// Plays the built page, and listens to what its audio thread sends to the speakers. It runs in real
-// time, so each check waits for its sound, and a busy machine only makes it slower.
+// Listens to the built page's whirs and slaps, and to its sound going off and coming back.
 import assert from "node:assert/strict";
-import { readFile } from "node:fs/promises";
 import { setTimeout as sleep } from "node:timers/promises";
-import { withTab } from "./support/browser.mjs";
+import {
+  hear, hearWhir, isMoving, isSilent, loudness, pointOnCounter, samplesSoFar, soundSince, strengthAt,
+  test, waitFor,
+} from "./support/listen.mjs";
 
-const ear = await readFile(new URL("support/ear.js", import.meta.url), "utf8");
-
-// In hertz. The Moon's is 0.253 × 0.0032 × 2680 / 0.022² / 2.
-const moonPitch = 2241.5;
+// In hertz.
 const fingerPitch = 110;
-
-function loudness(samples) {
-  return Math.sqrt(samples.reduce((total, sample) => total + sample * sample, 0) / samples.length);
-}
-
-// The most that there is of one pitch in any 20 ms of a sound.
-function strengthAt({ left, rate }, hertz) {
-  const span = Math.round(rate / 50);
-  let most = 0;
-  for (let start = 0; start + span <= left.length; start += span >> 1) {
-    let x = 0, y = 0;
-    for (let i = start; i < start + span; i++) {
-      x += left[i] * Math.cos((2 * Math.PI * hertz * i) / rate);
-      y += left[i] * Math.sin((2 * Math.PI * hertz * i) / rate);
-    }
-    most = Math.max(most, Math.hypot(x, y) / span);
-  }
-  return most;
-}
-
-function isSilent({ left, right }) {
-  return loudness(left) === 0 && loudness(right) === 0;
-}
-
-// A synthesizer that took 44.1 kHz for 48, or the other way round, would be 8% out of tune.
-function isMoon(sound) {
-  const outOfTune = Math.max(...[0.919, 1.088].map((ratio) => strengthAt(sound, ratio * moonPitch)));
-  return loudness(sound.left) > 0.005 && strengthAt(sound, moonPitch) > 1.5 * outOfTune;
-}
-
-// Returns the first answer of `ask` that isn't false.
-async function waitFor(what, ask) {
-  for (const deadline = Date.now() + 40_000; Date.now() < deadline; await sleep(50)) {
-    const answer = await ask();
-    if (answer) return answer;
-  }
-  assert.fail(`gave up waiting for ${what}`);
-}
-
-const samplesSoFar = (tab) => tab.evaluate("ear.left.length");
-
-const soundSince = (tab, start) =>
-  tab.evaluate(`({
-    left: ear.left.slice(${start}), right: ear.right.slice(${start}), rate: ear.context.sampleRate,
-  })`);
-
-// Listens to half a second at a time, from now on, and returns the first that fits.
-function hear(tab, what, fits) {
-  return waitFor(what, async () => {
-    const start = await samplesSoFar(tab);
-    await waitFor("the audio thread", async () => (await samplesSoFar(tab)) >= start + 24_000);
-    const sound = await soundSince(tab, start);
-    return fits(sound) && sound;
-  });
-}
-
-// The flick's own ring is over in two seconds, so a Moon that's heard after that is whirring.
-async function hearWhir(tab) {
-  const age = `parseFloat(document.querySelector(".loupe dl > :last-child dd").textContent)`;
-  await waitFor("a coin to run for two seconds", async () => {
-    return (await isMoving(tab)) && (await tab.evaluate(age)) >= 2;
-  });
-  const whir = await hear(tab, "a Moon's whir", isMoon);
-  assert(await isMoving(tab), "nothing was heard until the coin clapped down");
-  return whir;
-}
-
-async function isMoving(tab) {
-  return /rolling|spinning|settling/.test(await tab.evaluate("coins.ariaLabel"));
-}
-
-async function pointOnCounter(tab, across, down) {
-  const box = await tab.evaluate("coins.getBoundingClientRect().toJSON()");
-  return { x: box.x + across * box.width, y: box.y + down * box.height };
-}
 
 // Presses these keys while the browser holds the sound back, as a phone does during a call. Returns
 // the first half second that's heard afterward.
@@ -101,14 +24,6 @@ async function hearAfterCall(tab, keys) {
   await tab.press("q");
   await waitFor("the audio thread", async () => (await samplesSoFar(tab)) >= start + 24_000);
   return soundSince(tab, start);
-}
-
-async function test(title, steps) {
-  await withTab(ear, async (tab) => {
-    await waitFor("the counter to be drawn", () => tab.evaluate("window.coins?.width > 300"));
-    await steps(tab);
-  });
-  console.log(`ok: ${title}`);
 }
 
 await test("a first key starts the whir, and a slap thumps and silences it", async (tab) => {
