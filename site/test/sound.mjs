@@ -16,7 +16,7 @@ async function hearAfterCall(tab, keys) {
   await tab.evaluate("ear.context.resume = () => Promise.reject(new Error()); ear.context.suspend()");
   for (const key of keys) {
     await tab.press(key);
-    for (let frame = 0; frame < 6; frame++) await tab.evaluate("new Promise(requestAnimationFrame)");
+    await tab.frames(6);
   }
   await sleep(300);
   const start = await samplesSoFar(tab);

@@ -78,15 +78,22 @@ class Tab {
     }
   }
 
-  async click(point) {
-    for (const type of ["mousePressed", "mouseReleased"]) {
-      await this.send("Input.dispatchMouseEvent", { type, ...point, button: "left", clickCount: 1 });
-    }
+  // These two stay down while `meanwhile` runs.
+  async click(point, meanwhile = () => {}) {
+    const button = { ...point, button: "left", clickCount: 1 };
+    await this.send("Input.dispatchMouseEvent", { type: "mousePressed", ...button });
+    await meanwhile();
+    await this.send("Input.dispatchMouseEvent", { type: "mouseReleased", ...button });
   }
 
-  async tap(point) {
+  async tap(point, meanwhile = () => {}) {
     await this.send("Input.dispatchTouchEvent", { type: "touchStart", touchPoints: [point] });
+    await meanwhile();
     await this.send("Input.dispatchTouchEvent", { type: "touchEnd", touchPoints: [] });
+  }
+
+  async frames(count) {
+    for (let frame = 0; frame < count; frame++) await this.evaluate("new Promise(requestAnimationFrame)");
   }
 }
 

@@ -1,5 +1,5 @@
 // Runs in the page before its own code, and records whatever it connects to the speakers.
-window.ear = { context: null, left: [], right: [] };
+window.ear = { context: null, isListening: null, left: [], right: [] };
 
 window.AudioContext = class extends AudioContext {
   #inlet = new GainNode(this);
@@ -8,7 +8,7 @@ window.AudioContext = class extends AudioContext {
     super(...options);
     ear.context = this;
     this.#inlet.connect(super.destination);
-    this.audioWorklet.addModule("/support/recorder.js").then(() => {
+    ear.isListening = this.audioWorklet.addModule("/support/recorder.js").then(() => {
       const recorder = new AudioWorkletNode(this, "recorder");
       recorder.port.onmessage = ({ data: [left, right] }) => {
         ear.left.push(...left);
