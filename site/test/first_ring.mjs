@@ -3,7 +3,7 @@
 import assert from "node:assert/strict";
 import { readFile } from "node:fs/promises";
 import {
-  hear, loudness, moonPitch, samplesSoFar, soundSince, test, waitFor,
+  hear, isSilent, loudness, moonPitch, pointOnCounter, samplesSoFar, soundSince, test, waitFor,
 } from "./support/listen.mjs";
 
 const starter = await readFile(new URL("support/starter.js", import.meta.url), "utf8");
@@ -61,9 +61,75 @@ async function expectRings(tab, rings) {
   await hear(tab, "the whir", (sound) => loudness(sound.left) > 0.005);
 }
 
-await test("a first key's flick rings once, as the sound starts", async (tab) => {
+async function expectSilence(tab) {
+  await waitFor("the synthesizer to be connected", () => tab.evaluate("starter.isConnected"));
+  await tab.frames(6);
+  await hear(tab, "silence", isSilent);
+  assert(isSilent(await soundSince(tab, 0)), "something was heard");
+}
+
+// Each of these spins a Moon on the glass. A pointer is held for this long by the page's clock.
+const spins = {
+  key: (tab) => tab.press("s"),
+  click: async (tab, held) => tab.click(await pointOnCounter(tab, 0.5, 0.85), () => hold(tab, held)),
+  touch: async (tab, held) => tab.tap(await pointOnCounter(tab, 0.5, 0.85), () => hold(tab, held)),
+};
+
+async function hold(tab, milliseconds) {
+  await tab.frames(30);
+  await tab.evaluate(`starter.pass(${milliseconds})`);
+}
+
+// The sound begins to start as a mouse's button goes down, and only as a finger is lifted.
+for (const [input, part, held, wait, rings] of [
+  ["key", "script", 0, 100, [0]],
+  ["key", "device", 0, 490, [0]],
+  ["click", "script", 250, 240, [0]],
+  ["touch", "device", 1000, 490, [0]],
+  ["key", "script", 0, 2000, []],
+  ["click", "device", 1800, 200, []],
+  ["touch", "script", 250, 510, []],
+]) {
+  const heard = rings.length ? "rings once" : "only whirs";
+  await test(`a first ${input}, held ${held} ms, ${heard} if the ${part} takes ${wait} ms more`, async (tab) => {
+    await holdBack(tab, part);
+    await spins[input](tab, held);
+    await startAfter(tab, wait);
+    await expectRings(tab, rings);
+  });
+}
+
+await test("a ring is dropped if its coin is cleared, slapped or muted before the start", async (tab) => {
   await holdBack(tab, "script");
-  await tab.press("s");
+  for (const key of "scsxsmm") {
+    await tab.press(key);
+    await tab.frames(3);
+  }
   await startAfter(tab, 100);
-  await expectRings(tab, [0]);
+  await expectRings(tab, []);
+});
+
+await test("nothing that the opening coins did before the first key is heard", async (tab) => {
+  const features = [{ name: "prefers-reduced-motion", value: "no-preference" }];
+  await tab.send("Emulation.setEmulatedMedia", { features });
+  await tab.send("Page.reload");
+  const hasKnocked = `/Tide, (settling|heads).*Moon, (spinning|settling)/.test(window.coins?.ariaLabel)`;
+  await waitFor("the Tide to end its roll", () => tab.evaluate(hasKnocked).catch(() => false));
+  await holdBack(tab, "device");
+  await tab.press("x");
+  await startAfter(tab, 100);
+  await expectSilence(tab);
+});
+
+await test("a flick during a call has no ring afterward, even just after the start", async (tab) => {
+  await holdBack(tab, "script");
+  await tab.press("q");
+  await startAfter(tab, 100);
+  await expectSilence(tab);
+  await tab.evaluate("ear.context.resume = () => Promise.reject(new Error()); ear.context.suspend()");
+  await tab.press("s");
+  await tab.frames(6);
+  await tab.evaluate("delete ear.context.resume");
+  await tab.press("q");
+  await expectRings(tab, []);
 });

@@ -1,6 +1,8 @@
 // Runs in the page after the ear, and lets a test choose when the sound starts. Until then the
 // page's clock stands still, so a busy machine can't make a start seem slow.
 window.starter = {
+  isConnected: false,
+
   // Keeps back either the synthesizer's "script" or the sound "device".
   holdBack(part) {
     const { promise: released, resolve } = Promise.withResolvers();
@@ -21,6 +23,10 @@ window.starter = {
     };
     AudioContext.prototype.resume = function () {
       return part === "device" ? released.then(() => resume.call(this)) : resume.call(this);
+    };
+    AudioWorkletNode.prototype.connect = function (target) {
+      if (target === ear.context.destination) starter.isConnected = true;
+      return AudioNode.prototype.connect.call(this, target);
     };
 
     starter.pass = (milliseconds) => (now += milliseconds);
