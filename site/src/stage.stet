@@ -30,7 +30,14 @@ task paint_coins {
   pen = pen_of(document.element("canvas#coins"))
   _ = start_picture(pen)
   play.marks.draw_tracks(pen, fitted)
-  scene.draw_coins(pen, fitted, play.counter.coins, artwork.faces, play.pace, rail: countertop.rail_height)
+  scene.draw_coins(
+    pen,
+    fitted,
+    play.counter.coins,
+    artwork.faces,
+    play.pace,
+    rail: countertop.rail_height,
+  )
   play.marks.draw_ripples(pen, fitted, play.counter.coins)
   for _, grip in hand.grips { aim.draw(pen, fitted, grip.flick(), artwork.faces) }
 }
