@@ -2,6 +2,7 @@
 import browser
 import sound
 import ./sound/cue { Cue }
+import ./sound/outbox { Outbox }
 import ./sound/synth { Synth }
 
 // This is a port so that page tests can hear what's played.
@@ -16,8 +17,7 @@ pub BrowserSpeaker is Speaker {
 }
 
 var audio: AudioContext? = none
-var waiting: Cue? = none
-var is_connected = false
+var outbox = Outbox()
 pub var is_unavailable = false
 pub live is_asleep = @audio is none and not @is_unavailable
 
@@ -37,6 +37,7 @@ action wake() {
     return
   }
 
+  @outbox.ask(Clock.monotonic())
   context = @audio else AudioContext()
   @audio = context
   if context.state != :running {
@@ -45,13 +46,7 @@ action wake() {
   }
 }
 
-// If the audio thread is behind, a newer cue replaces the one that's waiting, and keeps its
-// strikes.
-fn post(cue: Cue) {
-  var newest = copy cue
-  if @is_connected and @waiting is some(older) { newest.strikes = older.strikes + cue.strikes }
-  @waiting = newest
-}
+fn post(cue: Cue) { @outbox.post(cue, Clock.monotonic()) }
 
 task carry_cues {
   run while @audio is not none
@@ -69,10 +64,11 @@ task carry_cues {
   }
 
   node.connect(context.destination)
-  @is_connected = true
+  while context.state != :running { _ = await context.next_statechange() }
+  @outbox.start(Clock.monotonic())
   loop {
-    await until @waiting is not none
-    next = @waiting.take() else continue
+    await until @outbox.has_cue()
+    next = @outbox.collect() else continue
     if context.state == :running {
       await kept.run((edit it) => it.hear(next))
     } else {
