@@ -204,16 +204,39 @@ test "each slap has its own 0.4 s, which no other press shortens or lengthens" {
   expect states_of(tab)[0] == "flat" and listed(tab)[1..] == ["Moon, settling on wood"]
 }
 
-test "the second tap can slap another moving coin, and the third then throws nothing" {
-  tab = open_counter()
+// Spins Moons at these depths, in this order. Both are held at once, or the second press would
+// slap the first coin.
+fn spin_two(tab: BrowserTab, first: F64, second: F64) {
   tab.press("c")
-  for y in [45.0, 0.0] {
+  for i, y in [first, second] {
     (left, top) = pixel_of(tab, 0, y)
-    tab.finger_down(coins, left, top, finger: 1 + Int(y == 0.0))
+    tab.finger_down(coins, left, top, finger: i + 1)
   }
 
   wait(600ms)
   for finger in [1, 2] { tab.finger_up(finger: finger) }
+}
+
+test "a touch between two spinning Moons slaps the nearer, whichever was spun first" {
+  set_time_limit(120s)
+  tab = open_counter()
+  for (first, second) in [(0.0, 45.0), (45.0, 0.0)] {
+    for (share, older, newer) in [(0.4, "flat", "spinning"), (0.6, "spinning", "flat")] {
+      spin_two(tab, first, second)
+
+      // An upright Moon's middle is drawn over the counter 17 mm behind its foot.
+      press_for(tab, 0, first + share * (second - first) - 17.1, 0ms)
+      expect states_of(tab) == [older, newer]
+
+      // Otherwise the next press would be part of this slap.
+      wait(600ms)
+    }
+  }
+}
+
+test "the second tap can slap another moving coin, and the third then throws nothing" {
+  tab = open_counter()
+  spin_two(tab, 45, 0)
   for moving in [1, 0, 0] {
     press_for(tab, 0, 5, 0ms)
     expect states_of(tab).size == 2 and states_of(tab).count(state => state != "flat") == moving

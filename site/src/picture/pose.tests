@@ -93,3 +93,25 @@ test "a finger anywhere on a flat coin finds it, and one that's 5 mm clear of it
     expect coin_at(clear, [coin], camera) is none
   }
 }
+
+test "where two spinning coins overlap, a finger finds the one that's nearer for its size" {
+  camera = each(Camera.fitting(900, 434), Camera.fitting(368, 552))
+  (back, front, front_id) = (each(Kind.all), each(Kind.all), each(0, 1))
+  apart = toward(pi / 2.0 - camera.yaw) * F64(back.radius + front.radius)
+  coins = [(1 - front_id, back, point(0, 0)), (front_id, front, apart)].map(((id, kind, place)) => {
+    Coin(id, Flick { kind, place, throw: :spin, strength: 0 })
+  })
+
+  [from, to] = coins.map(coin => {
+    pose = Pose(coin, camera)
+    camera.pixel((pose.lower + pose.upper) / 2)
+  }) else panic("there are two")
+
+  // At this share of the way, it's the same number of radii from each middle.
+  even = F64(back.radius) / F64(back.radius + front.radius)
+  for (share, nearer) in [(even - 0.02, coins[0]), (even + 0.02, coins[1])] {
+    pixel = from.mix(to, share)
+    expect coins.all(coin => coin_at(pixel, [coin], camera) is not none)
+    expect coin_at(pixel, coins.sorted_by(coin => coin.id), camera)?.id == nearer.id
+  }
+}
