@@ -1,4 +1,5 @@
 // These tests tell which face is drawn by comparing it with the tray, where every coin shows heads.
+// They read a value by comparing it with the ten digits.
 import test_tabs { BrowserTab, TestColor, css }
 import ./helpers { coins, listed, open_counter, pixel_of, point_over }
 import ./rules/currency { Face, Kind }
@@ -23,12 +24,16 @@ fn in_tray(tab: BrowserTab, kind: Kind) -> List<TestColor> {
   colors_of(tab, canvas, middle, middle)
 }
 
-// This is for a flat coin in the middle of the counter.
-fn on_counter(tab: BrowserTab, kind: Kind) -> List<TestColor> {
+// The center and the radii, in pixels, of a flat coin's face in the middle of the counter.
+fn face_on_counter(tab: BrowserTab, kind: Kind) -> (Point, Point) {
   (x, y) = pixel_of(tab, 0, 0)
   scale = tab.bounding_box(coins).width / 332.0
-  center = point(x, y - 0.6137 * kind.thickness * scale)
-  colors_of(tab, coins, center, point(1.0, 0.7895) * (F64(kind.radius) * scale))
+  (point(x, y - 0.6137 * kind.thickness * scale), point(1.0, 0.7895) * (F64(kind.radius) * scale))
+}
+
+fn on_counter(tab: BrowserTab, kind: Kind) -> List<TestColor> {
+  (center, radii) = face_on_counter(tab, kind)
+  colors_of(tab, coins, center, radii)
 }
 
 fn in_close_up(tab: BrowserTab, kind: Kind) -> List<TestColor> {
@@ -94,5 +99,65 @@ test "each coin has the face that it's said to show, on the counter and in the c
         expect gaps.min() == gaps[Int(kind)]
       }
     }
+  }
+}
+
+// The digits of a bold Times, each 8 dots wide and 10 high.
+const digit_rows = [
+  "..####.. ....#... .#####.. .#####.. .....##. .######. ...####. .####### ..####.. ..####..",
+  ".##..##. ..###... .#...##. .#..###. ....###. .######. ..##..#. .######. .##..##. .##..##.",
+  ".##..##. ...##... .#...##. .#...##. ...#.##. .#...... .##...#. .#....#. .##..##. ###..##.",
+  ".##..##. ...##... .....##. .....##. ...#.##. .#...... .##..... .....#.. .##..##. ###..##.",
+  ".##..##. ...##... ....###. ..####.. ..#..##. .#####.. .#####.. .....#.. ..####.. .##..##.",
+  ".##..##. ...##... ....##.. ....###. .#...##. .....##. .##..##. ....#... .##..##. .######.",
+  ".##..##. ...##... ...#.... .....##. ######## .....##. .##..### ....#... .##..##. .....##.",
+  ".##..##. ...##... ..#..... .....##. ######## .....##. .##..##. ...##... .##..##. .#...##.",
+  ".##..##. ...##... .######. .#...##. .....##. .#...##. .##..##. ..##.... .##..##. .#..##..",
+  "..####.. .######. .######. .#####.. .....##. .#####.. ..####.. ..##.... ..####.. .####...",
+]
+
+fn gray(light: Int) -> TestColor { TestColor { r: light, g: light, b: light, a: 255 } }
+
+fn dots_of(digit: Int) -> List<TestColor> {
+  digit_rows.flat_map(row => List.filled_by(8, x => gray(Int(row[9 * digit + x] == '#'))))
+}
+
+// The dots of a digit on a flat coin in the middle of the counter. `x` is how far it is to the
+// right of the face's center, and `height` how tall it is, as shares of the coin's radius.
+fn dots_drawn(tab: BrowserTab, kind: Kind, x: F64, height: F64) -> List<TestColor> {
+  (center, radii) = face_on_counter(tab, kind)
+  lights = List.filled_by(80, i => {
+    dot = point((F64(i % 8) - 3.5) * 0.0917, (F64(i / 8) - 4.5) * 0.1) * height
+    at = center + (point(x, 0) + dot) * radii
+    tab.color_at(coins, at.x, at.y).g
+  })
+
+  // A raised digit is pale and even, so this levels the shadows and glints around it.
+  ranked = lights.sorted()
+  lights.map(light => gray(light.clamp(ranked[40], ranked[68])))
+}
+
+// The digit that these dots are most like, or "?" if they're like none.
+fn digit_in(dots: [TestColor]) -> Text {
+  scores = List.filled_by(10, digit => likeness(dots, dots_of(digit)))
+  best = scores.find_where(score => score > 0.6 and score == scores.max())
+  best.map(digit => "{digit}") else "?"
+}
+
+test "each coin's tails shows its value, and the Compass has it on each side of its hole" {
+  set_time_limit(240s)
+  tab = open_counter()
+  tab.resize(1600, 1000, pixel_ratio: 2.0)
+  for kind in Kind.all {
+    value = ["1", "2", "55", "10", "20", "50"][Int(kind)]
+    (apart, height) = if kind == :compass { (0.84, 0.327) } else { (0.44, 0.6) }
+    lay(tab, kind, :tails)
+    drawn = List.filled_by(value.size, i => {
+      dots_drawn(tab, kind, (F64(i) - F64(value.size - 1) / 2.0) * apart, height)
+    })
+
+    upright = drawn.map(dots => digit_in(dots)).join("")
+    upside_down = drawn.reversed().map(dots => digit_in(dots.reversed())).join("")
+    expect upright == value or upside_down == value
   }
 }
