@@ -133,3 +133,16 @@ await test("a flick during a call has no ring afterward, even just after the sta
   await tab.press("q");
   await expectRings(tab, []);
 });
+
+await test("nor has the flick whose key wakes the suspended sound", async (tab) => {
+  await holdBack(tab, "script");
+  await tab.press("q");
+  await startAfter(tab, 100);
+  await expectSilence(tab);
+  await tab.evaluate("ear.context.suspend()");
+  await tab.betweenFrames(async () => {
+    await tab.press("s");
+    await waitFor("the sound to wake", () => tab.evaluate(`ear.context.state === "running"`));
+  });
+  await expectRings(tab, []);
+});

@@ -95,6 +95,18 @@ class Tab {
   async frames(count) {
     for (let frame = 0; frame < count; frame++) await this.evaluate("new Promise(requestAnimationFrame)");
   }
+
+  // Gives the page no frame while `meanwhile` runs, as if one frame took that long.
+  async betweenFrames(meanwhile) {
+    await this.evaluate(`{
+      const request = requestAnimationFrame.bind(window), stall = Promise.withResolvers();
+      requestAnimationFrame = (draw) => stall.promise.then(() => request(draw));
+      window.endStall = () => stall.resolve(requestAnimationFrame = request);
+      new Promise(request);
+    }`);
+    await meanwhile();
+    await this.evaluate("endStall()");
+  }
 }
 
 // Calls `use` with a tab of a new browser, in which the script `prelude` runs before the page.
