@@ -72,3 +72,30 @@ await test("nothing that ended during a call is heard after it, and the whir com
   await hearAfterCall(tab, "mcs");
   await hearWhir(tab);
 });
+
+await test("no flick or slap is heard later, even if the sound is back by the next frame", async (tab) => {
+  const outages = {
+    "switched off": [() => tab.press("m"), () => tab.press("m")],
+    suspended: [
+      () => tab.evaluate("ear.context.resume = () => Promise.reject(new Error()); ear.context.suspend()"),
+      () => tab.evaluate("delete ear.context.resume; ear.context.resume()"),
+    ],
+  };
+  for (const [outage, [begin, end]] of Object.entries(outages)) {
+    for (const keys of ["x", "sx"]) {
+      await tab.press("s");
+      await hear(tab, "a coin", ({ left }) => loudness(left) > 0.005);
+      await begin();
+      await tab.frames(6);
+      await sleep(300);
+      const start = await samplesSoFar(tab);
+      await tab.betweenFrames(async () => {
+        for (const key of keys) await tab.press(key);
+        await end();
+      });
+      await tab.frames(6);
+      await hear(tab, "silence", isSilent);
+      assert(isSilent(await soundSince(tab, start)), `the keys ${keys} were heard from while ${outage}`);
+    }
+  }
+});
