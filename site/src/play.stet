@@ -63,11 +63,19 @@ pub fn flick(thrown: Flick) {
     some(id) => @trace = Trace(id)
     none => toasts.show("The counter is full of moving coins. Slap one, or let one settle.")
   }
+
+  report_if_silent()
 }
 
 pub fn slap(id: Int) {
   @counter.slap(id)
   @last_stir = @clock
+  report_if_silent()
+}
+
+// The sound may be on by the next frame, so what happens in silence is reported at once.
+fn report_if_silent() {
+  if not (@has_sound and speaker.is_playing()) { report() }
 }
 
 pub fn pick_up(id: Int) { @counter.pick_up(id) }
@@ -94,6 +102,11 @@ fn pass(milliseconds: F64) {
   @clock += milliseconds
   @counter.advance(ticks.to_int_clamped(0))
   if @counter.find(@trace.id) is some(coin) { @trace.note(coin) }
+  report()
+}
+
+// Tells the marks, the speaker and the ledger what has happened.
+fn report() {
   events = @counter.take_events()
   @marks.update(@clock, @counter.coins, events)
   yaw = bearing_of(stage.camera?.yaw else 0.0)

@@ -46,7 +46,13 @@ action wake() {
   }
 }
 
-fn post(cue: Cue) { @outbox.post(cue, Clock.monotonic()) }
+pub fn is_playing() -> Bool { @outbox.has_started and @audio?.state == :running }
+
+// A cue may wait its turn, so one that's made while the sound is suspended is emptied now.
+fn post(cue: Cue) {
+  is_suspended = @outbox.has_started and not is_playing()
+  @outbox.post(if is_suspended { Cue {} } else { cue }, Clock.monotonic())
+}
 
 task carry_cues {
   run while @audio is not none

@@ -8,7 +8,7 @@ pub type Outbox {
   waiting: Cue? = none,
   // When the sound was first wanted.
   asked_at: MonotonicTime? = none,
-  has_started: Bool = false,
+  pub readonly has_started: Bool = false,
 }
   // Only a flick waits for the sound to start, and only while its coin is whirring.
   claim if not @has_started and @waiting is some(cue) {
