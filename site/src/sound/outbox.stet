@@ -85,7 +85,8 @@ pub fn Outbox.start(edit self, now: MonotonicTime) {
 
 // Each strike is handed over only once.
 pub fn Outbox.collect(edit self) -> Cue? {
-  claim identical(result, old @waiting) and @waiting is none
+  claim identical(result, old @waiting)
+  claim identical(self, Outbox { ..old self, waiting: none })
 
   @waiting.take()
 }
