@@ -2,8 +2,9 @@
 // They read a value by comparing it with the ten digits.
 import test_tabs { BrowserTab, TestColor, css }
 import ./helpers { coins, listed, open_counter, pixel_of, point_over }
-import ./rules/currency { Face, Kind }
+import ./rules/currency { Face, Kind, first_six }
 import ./rules/plane { Point, point, toward }
+import ./rules/samples { compass }
 
 with test_tabs
 
@@ -17,8 +18,8 @@ fn colors_of(tab: BrowserTab, canvas: Str, center: Point, radii: Point) -> List<
   })
 }
 
-fn in_tray(tab: BrowserTab, kind: Kind) -> List<TestColor> {
-  canvas = css(".tray label:nth-of-type({Int(kind) + 1}) canvas")
+fn in_tray(tab: BrowserTab, place: Int) -> List<TestColor> {
+  canvas = css(".tray label:nth-of-type({place + 1}) canvas")
   box = tab.bounding_box(canvas)
   middle = point(box.width, box.height) / 2
   colors_of(tab, canvas, middle, middle)
@@ -28,7 +29,10 @@ fn in_tray(tab: BrowserTab, kind: Kind) -> List<TestColor> {
 fn face_on_counter(tab: BrowserTab, kind: Kind) -> (Point, Point) {
   (x, y) = pixel_of(tab, 0, 0)
   scale = tab.bounding_box(coins).width / 332.0
-  (point(x, y - 0.6137 * kind.thickness * scale), point(1.0, 0.7895) * (F64(kind.radius) * scale))
+  (
+    point(x, y - 0.6137 * kind.design.thickness() * scale),
+    point(1.0, 0.7895) * (F64(kind.design.radius()) * scale),
+  )
 }
 
 fn on_counter(tab: BrowserTab, kind: Kind) -> List<TestColor> {
@@ -39,8 +43,8 @@ fn on_counter(tab: BrowserTab, kind: Kind) -> List<TestColor> {
 fn in_close_up(tab: BrowserTab, kind: Kind) -> List<TestColor> {
   box = tab.bounding_box(css("#close-up"))
   scale = box.height / 60.0
-  center = point(box.width / 2.0, box.height * 0.75 - 0.8776 * kind.thickness * scale)
-  colors_of(tab, css("#close-up"), center, point(1.0, 0.4794) * (F64(kind.radius) * scale))
+  center = point(box.width / 2.0, box.height * 0.75 - 0.8776 * kind.design.thickness() * scale)
+  colors_of(tab, css("#close-up"), center, point(1.0, 0.4794) * (F64(kind.design.radius()) * scale))
 }
 
 // How much lighter each point is than the average.
@@ -87,16 +91,16 @@ test "each coin has the face that it's said to show, on the counter and in the c
   set_time_limit(240s)
   tab = open_counter()
   tab.resize(1280, 800, pixel_ratio: 2.0)
-  tray = Kind.all.map(kind => in_tray(tab, kind))
-  for kind in Kind.all {
+  tray = List.filled_by(6, place => in_tray(tab, place))
+  for place, kind in first_six {
     for face in Face.all {
       lay(tab, kind, face)
       for drawn in [on_counter(tab, kind), in_close_up(tab, kind)] {
-        heads = tray[Int(kind)]
+        heads = tray[place]
         like_heads = max(likeness(drawn, heads), likeness(drawn.reversed(), heads))
         expect (like_heads > 0.6) == (face == :heads)
         gaps = tray.map(other => (tint(other) - tint(drawn)).length())
-        expect gaps.min() == gaps[Int(kind)]
+        expect gaps.min() == gaps[place]
       }
     }
   }
@@ -148,9 +152,9 @@ test "each coin's tails shows its value, and the Compass has it on each side of 
   set_time_limit(240s)
   tab = open_counter()
   tab.resize(1600, 1000, pixel_ratio: 2.0)
-  for kind in Kind.all {
-    value = ["1", "2", "55", "10", "20", "50"][Int(kind)]
-    (apart, height) = if kind == :compass { (0.84, 0.327) } else { (0.44, 0.6) }
+  for place, kind in first_six {
+    value = ["1", "2", "55", "10", "20", "50"][place]
+    (apart, height) = if kind == compass { (0.84, 0.327) } else { (0.44, 0.6) }
     lay(tab, kind, :tails)
     drawn = List.filled_by(value.size, i => {
       dots_drawn(tab, kind, (F64(i) - F64(value.size - 1) / 2.0) * apart, height)

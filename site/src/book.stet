@@ -3,7 +3,7 @@ import fields
 import storage
 import extra/data_table
 import ./rules/counter { Event }
-import ./rules/currency { Kind }
+import ./rules/currency { Stock }
 import ./rules/ledger { Ledger }
 import ./rules/surface { Surface }
 import ./words
@@ -15,7 +15,7 @@ pub fn enter(event: Event) { @saved.change(it => it.enter(event)) }
 pub data Row { coin: Text, wood: Text, glass: Text, stone: Text }
 pub Row is fields.Fields
 
-fn row_of(ledger: Ledger, kind: Kind) -> Row {
+fn row_of(ledger: Ledger, kind: Stock) -> Row {
   Row {
     coin: kind.label,
     wood: time_of(ledger, kind, :wood),
@@ -24,7 +24,7 @@ fn row_of(ledger: Ledger, kind: Kind) -> Row {
   }
 }
 
-fn time_of(ledger: Ledger, kind: Kind, surface: Surface) -> Text {
+fn time_of(ledger: Ledger, kind: Stock, surface: Surface) -> Text {
   ledger.longest(kind, surface).map(words.seconds) else "–"
 }
 
@@ -33,7 +33,7 @@ pub view Book() {
     data_table.column(surface.name, surface.label, sortable: false, numeric: true)
   })
 
-  live rows = Kind.all.map(kind => row_of(@saved.value, kind))
+  live rows = Stock.all.map(kind => row_of(@saved.value, kind))
   live table = data_table.table(@rows, row => row.coin, @columns)
 
   <section class="book">

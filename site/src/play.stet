@@ -4,6 +4,7 @@ import ./book
 import ./picture/marks { Marks }
 import ./rules/coin { Flick }
 import ./rules/counter { Counter, shortest_fall_time }
+import ./rules/currency { Stock }
 import ./rules/plane { bearing_of, point }
 import ./rules/trace { Trace }
 import ./sound/cue { Cue }
@@ -22,15 +23,15 @@ const afterglow = 2500.0
 // As the page opens, the money changer has just set a coin going on each slab.
 const opening_flicks: List<Flick> = [
   Flick {
-    kind: :tide,
+    kind: Stock.tide.kind(),
     place: point(-125, -45),
     throw: :roll,
     strength: 0,
     heading: 1.9,
     turn: :counterclockwise,
   },
-  Flick { kind: :sol, place: point(106, 8), throw: :drop, strength: 100 },
-  Flick { kind: :moon, place: point(0, 0), throw: :spin, strength: 0 },
+  Flick { kind: Stock.sol.kind(), place: point(106, 8), throw: :drop, strength: 100 },
+  Flick { kind: Stock.moon.kind(), place: point(0, 0), throw: :spin, strength: 0 },
 ]
 
 pub var counter = opening()

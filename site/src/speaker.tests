@@ -2,6 +2,7 @@ import test_tabs { BrowserTab, css, wait }
 import ./helpers { coins, color_over, open_counter, press_for }
 import ./rules/plane { Point, point, radians, toward }
 import ./sound/cue { Whir }
+import ./rules/samples { moon }
 
 type QuietSpeaker {}
 
@@ -21,7 +22,7 @@ test "the whir is at the spark that's drawn, and ends with a slap" {
   for _ in 0..4 {
     wait(200ms)
     [whir] = last_cue().whirs else panic("one coin is moving")
-    expect whir.source.kind == :moon and whir.source.surface == :stone
+    expect whir.source.kind == moon and whir.source.surface == :stone
     reach = toward(radians(whir.contact)) * (22.0 * whir.tilt.cos())
 
     // The spark is white at its heart and blue around that, and the coin is gray.

@@ -2,20 +2,20 @@
 import browser
 import ./artwork
 import ./picture/pen { pen_of }
-import ./rules/currency { Kind }
+import ./rules/currency { Stock, first_six }
 
-pub var chosen = Kind.moon
+pub var chosen = Stock.moon.kind()
 
 pub view Tray() {
   <fieldset class="tray">
     <legend class="sr-only">"Choose a coin"</legend>
-    for kind in Kind.all {
+    for i, kind in first_six key kind.label {
       <label class.chosen={kind == @chosen}>
         <input
           type="radio"
           name="coin"
           aria-label={kind.label}
-          aria-describedby="about-{kind.name}"
+          aria-describedby="about-{i}"
           checked={kind == @chosen}
           on.change={@chosen = kind}
         />
@@ -24,15 +24,15 @@ pub view Tray() {
             width="200"
             height="200"
             aria-hidden="true"
-            style.width="{kind.radius * 4}%"
+            style.width="{kind.design.diameter * 2}%"
             on.mount={pen_of(element)
               .draw_image(artwork.faces.picture(kind, :heads), 0, 0, 200, 200)}
           ></canvas>
         </span>
         <strong>{kind.label}</strong>
-        <small id="about-{kind.name}">
-          <span>"{kind.radius * 2} mm {kind.metal.name} "</span>
-          <span>{kind.edge.label}</span>
+        <small id="about-{i}">
+          <span>"{kind.design.diameter} mm {kind.design.metal.name} "</span>
+          <span>{kind.design.edge.label}</span>
         </small>
       </label>
     }

@@ -1,7 +1,7 @@
 // What's struck on each coin, and the colors of the metals. Drawings are SVG paths, on a coin whose
 // radius is 100.
 import math { tau }
-import ../rules/currency { Kind, Metal }
+import ../rules/currency { Metal, Stock }
 import ../rules/plane { Point, point, toward }
 import ./pen { Color, hex }
 
@@ -26,17 +26,8 @@ pub fn Luster.lit(self, light: F64) -> Color {
   if light < 0.5 { @shade.mix(@body, light * 2.0) } else { @body.mix(@gleam, light * 2.0 - 1.0) }
 }
 
-pub table motto(kind: Kind) -> Str {
-  :minnow  => "SMALL FRY"
-  :tide    => "EASY COME EASY GO"
-  :compass => "SPEND ME ANYWHERE"
-  :tower   => "ALL TOWERS FALL"
-  :sol     => "WHAT RISES MUST SET"
-  :moon    => "NOTHING BUT CHANGE"
-}
-
-pub fn emblem(kind: Kind) -> Text {
-  match kind {
+pub fn emblem(stock: Stock) -> Text {
+  match stock {
     :minnow => fish + disc(point(-33, -4), 4.5) + disc(point(-22, -38), 5) + disc(point(-8, -48), 3)
     :tide => wave + ripple(28) + ripple(42)
     :compass => star(point(0, 0), 8, [60, 25, 44, 25])

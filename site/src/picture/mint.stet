@@ -1,7 +1,7 @@
 // Strikes the picture of each face once, to be squashed and turned wherever a coin is drawn.
 import browser
 import math { tau }
-import ../rules/currency { Face, Kind }
+import ../rules/currency { Design, Face, Kind, first_six }
 import ../rules/plane { point }
 import ./dies { Luster, luster }
 import ./outline { outline }
@@ -9,39 +9,43 @@ import ./pen { Pen, add_polygon, blank_sheet, briefly, start_circle }
 
 const picture_size = 320
 
-pub type Faces { pictures: List<List<HTMLCanvasElement>> }
+pub type Faces { pictures: Map<Kind, List<HTMLCanvasElement>> }
 
 pub fn Faces.new() -> Faces {
-  Faces { pictures: Kind.all.map(kind => Face.all.map(face => strike(kind, face))) }
+  Faces { pictures: Map.of(first_six, kind => (kind, both_faces(kind))) }
 }
 
 pub fn Faces.picture(self, kind: Kind, face: Face) -> HTMLCanvasElement {
-  @pictures[Int(kind)][Int(face)]
+  @pictures[kind][Int(face)]
 }
 
-fn strike(kind: Kind, face: Face) -> HTMLCanvasElement {
+fn both_faces(kind: Kind) -> List<HTMLCanvasElement> {
+  Face.all.map(face => strike(kind.design, kind.motto, face))
+}
+
+fn strike(design: Design, motto: Str, face: Face) -> HTMLCanvasElement {
   pen = blank_sheet(picture_size, picture_size)
   half = F64(picture_size) / 2.0
   pen.set_transform(half / 100.0, 0, 0, half / 100.0, half, half)
   pen.text_align = :center
-  metal = luster(kind.metal)
-  draw_blank(pen, kind, metal)
+  metal = luster(design.metal)
+  draw_blank(pen, design, metal)
 
   pen.global_composite_operation = :source_atop
   emboss(pen, metal, () => {
-    fill_rim(pen, kind)
+    fill_rim(pen, design)
     pen.fill(Path2D(dies.beads() + dies.mint_mark()))
-    if face == :heads { fill_heads(pen, kind) } else { fill_tails(pen, kind) }
+    if face == :heads { fill_heads(pen, design, motto) } else { fill_tails(pen, design) }
   })
 
   pen.global_composite_operation = :destination_out
-  start_circle(pen, point(0, 0), kind.hole * 100.0)
+  start_circle(pen, point(0, 0), design.hole() * 100.0)
   pen.fill()
   pen.canvas
 }
 
 // New metal has spokes of light and shade, which collectors call cartwheel luster.
-fn draw_blank(pen: Pen, kind: Kind, metal: Luster) {
+fn draw_blank(pen: Pen, design: Design, metal: Luster) {
   spokes = pen.create_conic_gradient(0.6, 0, 0)
   for i, light in [0.52, 0.36, 0.28, 0.4, 0.6, 0.42, 0.3, 0.38, 0.52] {
     spokes.add_color_stop(F64(i) / 8.0, metal.lit(light).css())
@@ -49,7 +53,7 @@ fn draw_blank(pen: Pen, kind: Kind, metal: Luster) {
 
   pen.fill_style = spokes
   pen.begin_path()
-  add_polygon(pen, outline(kind.edge).map(corner => corner * 100))
+  add_polygon(pen, outline(design.edge).map(corner => corner * 100))
   pen.fill()
 }
 
@@ -66,29 +70,29 @@ fn emboss(pen: Pen, metal: Luster, fill: fn()) {
   }
 }
 
-fn fill_rim(pen: Pen, kind: Kind) {
+fn fill_rim(pen: Pen, design: Design) {
   pen.begin_path()
   for radius in [99.0, 93.0] {
-    add_polygon(pen, outline(kind.edge).map(corner => corner * radius))
+    add_polygon(pen, outline(design.edge).map(corner => corner * radius))
   }
 
-  add_polygon(pen, outline(:smooth).map(corner => corner * (kind.hole * 122.0)))
+  add_polygon(pen, outline(:smooth).map(corner => corner * (design.hole() * 122.0)))
   pen.fill(:evenodd)
 }
 
-fn fill_heads(pen: Pen, kind: Kind) {
-  pen.fill(Path2D(dies.emblem(kind)), :evenodd)
-  fill_lettering(pen, dies.motto(kind))
+fn fill_heads(pen: Pen, design: Design, motto: Str) {
+  pen.fill(Path2D(dies.emblem(design.emblem)), :evenodd)
+  fill_lettering(pen, motto)
 }
 
-fn fill_tails(pen: Pen, kind: Kind) {
+fn fill_tails(pen: Pen, design: Design) {
   fill_lettering(pen, "FREE PORT OF WHIRL")
-  if kind.hole > 0.0 {
+  if design.has_hole {
     pen.font = "bold 48px 'Times New Roman', serif"
-    for x in [-42, 42] { pen.fill_text("{kind.value}", x, 16) }
+    for x in [-42, 42] { pen.fill_text("{design.value}", x, 16) }
   } else {
     pen.font = "bold 88px 'Times New Roman', serif"
-    pen.fill_text("{kind.value}", 0, 29)
+    pen.fill_text("{design.value}", 0, 29)
   }
 }
 

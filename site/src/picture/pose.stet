@@ -31,7 +31,7 @@ pub fn Pose.new(coin: Coin, camera: Camera, lag: F64 = 0.0) -> Pose {
   rolled = toward(sign * (coin.rolled - lag * tilt.cos())) * radius
   Pose {
     lower,
-    upper: lower + normal * coin.kind.thickness,
+    upper: lower + normal * coin.kind.design.thickness(),
     normal,
     right: downhill * rolled.x - sideways * rolled.y,
     foot: downhill * rolled.y + sideways * rolled.x,
@@ -59,6 +59,6 @@ fn reach_to(pixel: Point, coin: Coin, camera: Camera) -> Int {
   pose = Pose(coin, camera)
   offset = (pixel - camera.pixel(pose.lower.mix(pose.upper, 0.5))) / camera.scale
   roundness = min(camera.elevation + coin.tilt(), pi / 2.0).sin()
-  outline = point(1.0, roundness) * (coin.radius() + coin.kind.thickness / 2.0)
+  outline = point(1.0, roundness) * (coin.radius() + coin.kind.design.thickness() / 2.0)
   (100.0 * (offset / outline).length()).to_int_clamped()
 }

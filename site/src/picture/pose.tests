@@ -1,10 +1,11 @@
 import ../rules/coin { Flick }
-import ../rules/currency { Kind }
+import ../rules/currency { Kind, first_six }
 import ../rules/motion { Throw, Turn }
 import ./outline { outline }
+import ../rules/samples { moon }
 
 fn coin_after(ticks: Int, throw: Throw, turn: Turn) -> Coin {
-  var coin = Coin(0, Flick { kind: :moon, place: point(0, 0), throw, strength: 50, turn })
+  var coin = Coin(0, Flick { kind: moon, place: point(0, 0), throw, strength: 50, turn })
   for _ in 0..ticks { coin.tick() }
   coin
 }
@@ -37,7 +38,7 @@ test "a coin that leans toward the eye shows its underside, and its top once it'
   // Each heading is toward the viewer's right, so a clockwise curve comes toward them.
   (camera, heading) = each((Camera.fitting(900, 434), 0.0), (Camera.fitting(368, 552), -pi / 2.0))
   (turn, seen) = each((Turn.clockwise, under), (Turn.counterclockwise, top))
-  flick = Flick { kind: :moon, place: point(0, 0), throw: :roll, strength: 0, heading, turn, top }
+  flick = Flick { kind: moon, place: point(0, 0), throw: :roll, strength: 0, heading, turn, top }
   var coin = Coin(0, flick)
   expect Pose(coin, camera).face_seen(top, camera) == seen
   coin.slap()
@@ -72,7 +73,9 @@ test "a finger anywhere on a moving coin finds it, whatever lies flat around it"
 
   coin.slide(-coin.place)
   ring = List.filled_by(4, i => toward(F64(side) + F64(i) * pi / 2.0))
-  flat = ring.map(way => flat_coin(1, neighbor, way * F64(kind.radius + neighbor.radius)))
+  flat = ring.map(
+    way => flat_coin(1, neighbor, way * F64(kind.design.radius() + neighbor.design.radius()))
+  )
   coins = flat[..2] + [coin] + flat[2..]
   expect pixels_on(coin, camera).all(pixel => coin_at(pixel, coins, camera)?.id == 0)
 
@@ -86,7 +89,7 @@ test "a finger anywhere on a moving coin finds it, whatever lies flat around it"
 
 test "a finger anywhere on a flat coin finds it, and one that's 5 mm clear of it doesn't" {
   camera = each(Camera.fitting(900, 434), Camera.fitting(368, 552))
-  coin = flat_coin(0, each(Kind.all), point(20, -30))
+  coin = flat_coin(0, each(first_six), point(20, -30))
   expect pixels_on(coin, camera).all(pixel => coin_at(pixel, [coin], camera)?.id == 0)
   for way in outline(:smooth) {
     clear = camera.pixel(camera.spot(coin.place + way * (coin.radius() + 5.0)))
@@ -96,8 +99,8 @@ test "a finger anywhere on a flat coin finds it, and one that's 5 mm clear of it
 
 test "where two spinning coins overlap, a finger finds the one that's nearer for its size" {
   camera = each(Camera.fitting(900, 434), Camera.fitting(368, 552))
-  (back, front, front_id) = (each(Kind.all), each(Kind.all), each(0, 1))
-  apart = toward(pi / 2.0 - camera.yaw) * F64(back.radius + front.radius)
+  (back, front, front_id) = (each(first_six), each(first_six), each(0, 1))
+  apart = toward(pi / 2.0 - camera.yaw) * F64(back.design.radius() + front.design.radius())
   coins = [(1 - front_id, back, point(0, 0)), (front_id, front, apart)].map(((id, kind, place)) => {
     Coin(id, Flick { kind, place, throw: :spin, strength: 0 })
   })
@@ -108,7 +111,7 @@ test "where two spinning coins overlap, a finger finds the one that's nearer for
   }) else panic("there are two")
 
   // At this share of the way, it's the same number of radii from each middle.
-  even = F64(back.radius) / F64(back.radius + front.radius)
+  even = F64(back.design.radius()) / F64(back.design.radius() + front.design.radius())
   for (share, nearer) in [(even - 0.02, coins[0]), (even + 0.02, coins[1])] {
     pixel = from.mix(to, share)
     expect coins.all(coin => coin_at(pixel, [coin], camera) is not none)

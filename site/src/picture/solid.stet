@@ -3,7 +3,7 @@ import browser
 import math { tau }
 import vectors { vec3 }
 import ../rules/coin { Coin }
-import ../rules/currency { Kind }
+import ../rules/currency { Design }
 import ../rules/plane { point }
 import ../rules/surface { Surface }
 import ./camera { Camera, Spot }
@@ -33,12 +33,12 @@ fn on_face(pen: Pen, camera: Camera, pose: Pose, cast: fn(Spot) -> Spot, draw_fa
   })
 }
 
-fn fill_silhouette(pen: Pen, camera: Camera, kind: Kind, pose: Pose, cast: fn(Spot) -> Spot) {
+fn fill_silhouette(pen: Pen, camera: Camera, design: Design, pose: Pose, cast: fn(Spot) -> Spot) {
   pen.begin_path()
   on_face(pen, camera, pose, cast, () => {
-    pen.arc(0, 0, kind.hole, 0, tau)
-    if kind.edge is :faceted | :scalloped {
-      add_polygon(pen, outline(kind.edge))
+    pen.arc(0, 0, design.hole(), 0, tau)
+    if design.edge is :faceted | :scalloped {
+      add_polygon(pen, outline(design.edge))
     } else {
       pen.move_to(1, 0)
       pen.arc(0, 0, 1, 0, tau)
@@ -54,7 +54,7 @@ pub fn draw_shadow(pen: Pen, camera: Camera, coin: Coin) {
 
   // Nested shadows soften the edge at far less cost than a blur.
   for (depth, spread) in [(0.0, 0.97), (1.0, 1.0), (0.5, 1.07)] {
-    fill_silhouette(pen, camera, coin.kind, pose, offset => {
+    fill_silhouette(pen, camera, coin.kind.design, pose, offset => {
       spot = pose.lower.mix(pose.upper, depth) + offset * spread
       spot - toward_lamp * (spot.z / toward_lamp.z)
     })
@@ -73,14 +73,14 @@ pub fn draw_reflection(pen: Pen, camera: Camera, coin: Coin, surface: Surface) {
     from.y,
     2.4 * coin.radius() * camera.scale,
   )
-  color = luster(coin.kind.metal).body
+  color = luster(coin.kind.design.metal).body
   fading.add_color_stop(0, color.css(polish(surface)))
   fading.add_color_stop(1, color.css(0.0))
   pen.fill_style = fading
   fill_silhouette(
     pen,
     camera,
-    coin.kind,
+    coin.kind.design,
     pose,
     offset => (pose.upper + offset) * vec3(1.0, 1.0, -1.0),
   )
@@ -88,10 +88,10 @@ pub fn draw_reflection(pen: Pen, camera: Camera, coin: Coin, surface: Surface) {
 
 // Faint copies of the coin, where it was over the last `sweep` radians of its contact point.
 pub fn draw_blur(pen: Pen, camera: Camera, coin: Coin, sweep: F64) {
-  pen.fill_style = luster(coin.kind.metal).body.css(0.13)
+  pen.fill_style = luster(coin.kind.design.metal).body.css(0.13)
   for share in [0.25, 0.5, 0.75, 1.0] {
     pose = Pose(coin, camera, lag: sweep * share)
-    fill_silhouette(pen, camera, coin.kind, pose, offset => pose.upper + offset)
+    fill_silhouette(pen, camera, coin.kind.design, pose, offset => pose.upper + offset)
   }
 }
 
@@ -100,7 +100,7 @@ pub fn draw(pen: Pen, camera: Camera, coin: Coin, faces: Faces) {
   face = pose.face_seen(coin.top, camera)
   sees_top = face == coin.top
   near = if sees_top { pose.upper } else { pose.lower }
-  draw_edge(pen, camera, coin.kind, pose)
+  draw_edge(pen, camera, coin.kind.design, pose)
   on_face(
     pen,
     camera,
@@ -115,14 +115,14 @@ pub fn draw(pen: Pen, camera: Camera, coin: Coin, faces: Faces) {
   )
 
   pen.fill_style = sheen(pen, camera, coin, near, if sees_top { pose.normal } else { -pose.normal })
-  fill_silhouette(pen, camera, coin.kind, pose, offset => near + offset)
+  fill_silhouette(pen, camera, coin.kind.design, pose, offset => near + offset)
 }
 
-fn draw_edge(pen: Pen, camera: Camera, kind: Kind, pose: Pose) {
+fn draw_edge(pen: Pen, camera: Camera, design: Design, pose: Pose) {
   center = camera.pixel(pose.lower)
   (right, foot) = (camera.shift(pose.right), camera.shift(pose.foot))
   across = camera.pixel(pose.upper) - center
-  rim = outline(kind.edge).map(corner => center + right * corner.x + foot * corner.y)
+  rim = outline(design.edge).map(corner => center + right * corner.x + foot * corner.y)
   pen.begin_path()
   for i, from in rim {
     to = rim[(i + 1) % rim.size]
@@ -130,7 +130,7 @@ fn draw_edge(pen: Pen, camera: Camera, kind: Kind, pose: Pose) {
     if faces_viewer { add_polygon(pen, [from, to, to + across, from + across]) }
   }
 
-  (metal, reach) = (luster(kind.metal), point(1.0, 0.5) * (F64(kind.radius) * camera.scale))
+  (metal, reach) = (luster(design.metal), point(1.0, 0.5) * (F64(design.radius()) * camera.scale))
   glint = gradient_between(pen, center - reach, center + reach)
   for i, light in [0.2, 0.45, 0.85, 0.3, 0.12, 0.35] {
     glint.add_color_stop(F64(i) / 5.0, metal.lit(light).css())
@@ -141,7 +141,7 @@ fn draw_edge(pen: Pen, camera: Camera, kind: Kind, pose: Pose) {
 
   // There's a groove for each bump. The face will cover those on the far side.
   pen.begin_path()
-  for bump in bumps(kind.edge) {
+  for bump in bumps(design.edge) {
     from = center + right * bump.x + foot * bump.y
     pen.move_to(from.x, from.y)
     pen.line_to(from.x + across.x, from.y + across.y)
@@ -157,7 +157,7 @@ fn draw_edge(pen: Pen, camera: Camera, kind: Kind, pose: Pose) {
 fn sheen(pen: Pen, camera: Camera, coin: Coin, center: Spot, facing: Spot) -> CanvasGradient {
   reach = point(1.0, 0.8) * (coin.radius() * camera.scale)
   middle = camera.pixel(center) + reach * (0.7 * (9.0 * (facing.x + facing.y)).tanh() - 0.15)
-  metal = luster(coin.kind.metal)
+  metal = luster(coin.kind.design.metal)
   light = facing.dot(toward_lamp).clamp(0.0, 1.0)
   band = gradient_between(pen, middle - reach, middle + reach)
   for stop in [0.0, 1.0] {

@@ -1,6 +1,6 @@
 // A coin on the counter, which is a motion with a place, a kind and two faces.
 import math { pi, tau }
-import ./currency { Face, Kind }
+import ./currency { Design, Face, Kind }
 import ./motion {
   Drag, Motion, Percent, State, Throw, Turn, full_lap, greatest_fall, least_fall, upright,
 }
@@ -70,14 +70,19 @@ pub fn Coin.new(id: Int, flick: Flick) -> Coin {
   claim result.id == id and result.kind == flick.kind and result.top == flick.top
   claim result.is_moving()
   claim result.age == 0 and result.motion.turn == flick.turn
-  claim result.motion
-    == Motion(flick.throw, flick.strength, flick.kind.radius, result.motion.contact, flick.turn)
+  claim result.motion == Motion(
+    flick.throw,
+    flick.strength,
+    flick.kind.design.radius(),
+    result.motion.contact,
+    flick.turn,
+  )
   claim identical(result.heading, flick.heading)
   claim identical(result.place, within_rails(flick.place, result.radius()))
 
   Flick { kind, throw, strength, heading, turn, top, .. } = flick
-  motion = Motion(throw, strength, kind.radius, contact_for(heading, turn), turn)
-  place = within_rails(flick.place, F64(kind.radius))
+  motion = Motion(throw, strength, kind.design.radius(), contact_for(heading, turn), turn)
+  place = within_rails(flick.place, F64(kind.design.radius()))
   Coin { id, kind, top, motion, age: 0, place, heading, rolled: 0.0 }
 }
 
@@ -88,7 +93,7 @@ fn contact_for(heading: F64, turn: Turn) -> motion.Bearing {
 
 pub fn Coin.state(self) -> State { @motion.state() }
 pub fn Coin.is_moving(self) -> Bool { @state() != :flat }
-pub fn Coin.radius(self) -> F64 { F64(@kind.radius) }
+pub fn Coin.radius(self) -> F64 { F64(@kind.design.radius()) }
 pub fn Coin.tilt(self) -> F64 { @motion.degrees().to_radians() }
 
 pub fn Coin.showing(self) -> Face? {
@@ -112,10 +117,10 @@ pub fn Coin.rim_rate(self) -> F64 {
 pub fn Coin.face_rate(self) -> F64 { (@motion.laps_a_second() - @rim_rate()).abs() }
 
 // A small, soft or rough coin loses its tilt sooner.
-fn drag_on(surface: Surface, kind: Kind) -> Drag {
+fn drag_on(surface: Surface, design: Design) -> Drag {
   claim result <= motion.greatest_drag
 
-  Int(surface.drag) * kind.metal.softness * kind.edge.roughness / 625 / kind.radius
+  Int(surface.drag) * design.metal.softness * design.edge.roughness / 625 / design.radius()
 }
 
 // Lets one millisecond pass.
@@ -129,8 +134,8 @@ pub fn Coin.tick(edit self) {
   @heading += F64(@motion.turn.sign) * turning * tick_seconds
   @place += toward(@heading) * (@motion.millimeters_a_second() * tick_seconds)
   @rolled += @rim_rate() * tau * tick_seconds
-  drag = drag_on(@surface(), @kind)
-  @motion.tick(@kind.radius, drag)
+  drag = drag_on(@surface(), @kind.design)
+  @motion.tick(@kind.design.radius(), drag)
   @age += 1
   @whirls = proof_only(@whirls + [@motion.whirl])
 }

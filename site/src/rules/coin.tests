@@ -1,4 +1,6 @@
 import ./plane { point }
+import ./currency { first_six }
+import ./samples { moon, tide }
 
 fn at_rest(flick: Flick) -> Coin {
   var coin = Coin(0, flick)
@@ -11,24 +13,25 @@ fn spin_time(kind: Kind, surface: Surface, strength: Percent = 50) -> Int {
 }
 
 test "every coin spins longest on glass and shortest on wood" {
-  kind = each(Kind.all)
+  kind = each(first_six)
   expect spin_time(kind, :wood) < spin_time(kind, :stone) < spin_time(kind, :glass)
 }
 
 test "a harder spin lasts longer, and none is over in a blink or tries the patience" {
-  (kind, surface) = (each(Kind.all), each(Surface.all))
+  (kind, surface) = (each(first_six), each(Surface.all))
   expect 2000 < spin_time(kind, surface, 0) < spin_time(kind, surface, 100) < 30_000
 }
 
 test "a coin shows a face only once it's flat" {
   top = each(Face.all)
-  flick = Flick { kind: :tide, place: point(0, 0), throw: :drop, strength: 0, top }
+  flick = Flick { kind: tide, place: point(0, 0), throw: :drop, strength: 0, top }
   expect Coin(0, flick).showing() is none
   expect at_rest(flick).showing() == top
 }
 
 test "as a coin settles, its contact point races and its face turns lazily" {
-  var coin = Coin(0, Flick { kind: each(Kind.all), place: point(0, 0), throw: :drop, strength: 50 })
+  var coin =
+    Coin(0, Flick { kind: each(first_six), place: point(0, 0), throw: :drop, strength: 50 })
   var last = copy coin
   loop {
     coin.tick()
@@ -44,7 +47,7 @@ test "as a coin settles, its contact point races and its face turns lazily" {
 
 test "a rolling coin sets off where it's aimed, and curves to the side that it leans to" {
   turn = each(Turn.all)
-  var coin = Coin(0, Flick { kind: :moon, place: point(-40, 0), throw: :roll, strength: 20, turn })
+  var coin = Coin(0, Flick { kind: moon, place: point(-40, 0), throw: :roll, strength: 20, turn })
   for _ in 0..400 { coin.tick() }
 
   // It has had 0.4 seconds at nearly 180 mm/s, along a seventh of a circle.
@@ -55,6 +58,6 @@ test "a rolling coin sets off where it's aimed, and curves to the side that it l
 }
 
 test "a coin that's put down over a rail is moved inside it" {
-  coin = Coin(0, Flick { kind: :moon, place: point(900, -900), throw: :drop, strength: 0 })
+  coin = Coin(0, Flick { kind: moon, place: point(900, -900), throw: :drop, strength: 0 })
   expect coin.place == point(134, -60) and coin.surface() == :stone
 }

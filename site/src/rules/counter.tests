@@ -2,13 +2,14 @@ import math { pi }
 import ./currency { Face, Kind }
 import ./motion { Percent, Throw, Turn }
 import ./plane { toward }
+import ./samples { moon, tide }
 
-fn drop_at(x: F64, y: F64, kind: Kind = :tide) -> Flick {
+fn drop_at(x: F64, y: F64, kind: Kind = tide) -> Flick {
   Flick { kind, place: point(x, y), throw: :drop, strength: 0 }
 }
 
 fn roll_right_from(x: F64) -> Flick {
-  Flick { kind: :moon, place: point(x, 0), throw: :roll, strength: 100 }
+  Flick { kind: moon, place: point(x, 0), throw: :roll, strength: 100 }
 }
 
 fn counter_with(flicks: [Flick]) -> Counter {
@@ -63,7 +64,7 @@ test "a flick puts its coin down as it was thrown, and leaves a flat one while t
   expect counter.flick(flick) == 1
   [flat, coin] = counter.coins else panic("there are two")
   expect flat.showing() == :heads
-  expect (coin.kind, coin.top, coin.state()) == (:moon, :tails, :rolling)
+  expect (coin.kind, coin.top, coin.state()) == (moon, :tails, :rolling)
   expect (coin.place, coin.heading, coin.motion.turn) == (point(-90, 0), 2.0, :counterclockwise)
   expect coin.motion.millimeters_a_second() == 340.0
 }
@@ -88,7 +89,7 @@ fn expect_tidy(counter: Counter) {
 
 test "twelve of the largest coins on one spot spread out" {
   (x, y) = each((0.0, 0.0), (156.0, 82.0), (0.0, -82.0), (-156.0, 0.0))
-  var counter = counter_with(List.filled(12, drop_at(x, y, kind: :moon)))
+  var counter = counter_with(List.filled(12, drop_at(x, y, kind: moon)))
   counter.advance(10_000)
   expect_tidy(counter)
 }
@@ -164,7 +165,7 @@ fn longest_stall(flicks: [Flick]) -> Int {
 }
 
 test "a coin that's rolled along a rail, and leans into it, still has its spark go round" {
-  flick = Flick { kind: :moon, place: point(-130, 82), throw: :roll, strength: 0 }
+  flick = Flick { kind: moon, place: point(-130, 82), throw: :roll, strength: 0 }
   expect longest_stall([flick]) < 45
 }
 
@@ -191,7 +192,7 @@ test "no spark stands still while it's said to go round, whatever its coin rolls
     bearing = F64(roll.rail) * pi / 2.0
     outward = toward(bearing)
     at_rail = outward * 200 + outward.perpendicular() * F64(roll.along)
-    place = within_rails(at_rail, F64(roll.kind.radius)) - outward * F64(roll.inset)
+    place = within_rails(at_rail, F64(roll.kind.design.radius())) - outward * F64(roll.inset)
     heading = bearing + (if roll.is_reversed { -pi } else { pi }) / 2.0 + F64(roll.slant) / 80.0
     Flick {
       kind: roll.kind,

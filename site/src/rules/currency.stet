@@ -1,4 +1,4 @@
-// The invented coins in the tray, and what they're made of.
+// The invented coins, and what they're made of.
 import ./motion { Radius }
 
 // `sound_speed` is in meters a second, and `ring` is the seconds that a struck coin takes to fade.
@@ -22,16 +22,78 @@ pub table Edge | label: Str    | bumps: u8 | roughness: u8 {
   scalloped    | "12 scallops" | 12        | 125
 }
 
-// Sizes are in millimeters. `hole` is the share of the radius that's punched out.
-pub table Kind | label: Str | value: Int | metal: Metal | edge: Edge | radius: Radius
-    | thickness: F64 | hole: F64 {
-  minnow  | "Minnow"  | 1  | :tin    | :smooth    | 11 | 1.6 | 0.0
-  tide    | "Tide"    | 2  | :copper | :reeded    | 14 | 2.0 | 0.0
-  compass | "Compass" | 5  | :bronze | :smooth    | 16 | 2.0 | 0.2
-  tower   | "Tower"   | 10 | :nickel | :faceted   | 17 | 2.6 | 0.0
-  sol     | "Sol"     | 20 | :gold   | :scalloped | 19 | 2.4 | 0.0
-  moon    | "Moon"    | 50 | :silver | :milled    | 22 | 3.2 | 0.0
+// The first six coins, which every tray has.
+pub table Stock | label: Str | motto: Str {
+  minnow        | "Minnow"   | "SMALL FRY"
+  tide          | "Tide"     | "EASY COME EASY GO"
+  compass       | "Compass"  | "SPEND ME ANYWHERE"
+  tower         | "Tower"    | "ALL TOWERS FALL"
+  sol           | "Sol"      | "WHAT RISES MUST SET"
+  moon          | "Moon"     | "NOTHING BUT CHANGE"
 }
+
+// In hertz.
+pub const highest_pitch = 8000
+
+// In millimeters.
+pub type Diameter = Int where 20 <= it <= 50 and it % 2 == 0
+
+// A thickness, in tenths of a millimeter.
+pub type Gauge = Int where 12 <= it <= 40 and it % 2 == 0
+pub type Value = Int where 1 <= it <= 99
+
+// `emblem` is the coin whose emblem it bears.
+pub data Design {
+  diameter: Diameter,
+  gauge: Gauge,
+  metal: Metal,
+  edge: Edge,
+  emblem: Stock,
+  has_hole: Bool,
+  value: Value,
+}
+
+// These two are in millimeters.
+pub fn Design.radius(self) -> Radius { @diameter / 2 }
+pub fn Design.thickness(self) -> F64 { F64(@gauge) / 10.0 }
+
+// The share of the radius that's punched out.
+pub fn Design.hole(self) -> F64 {
+  if @has_hole { 0.2 } else { 0.0 }
+}
+
+// A real disc rings at 0.253 × thickness × sound speed / radius². That's piercing, so these coins
+// are an octave lower.
+pub fn Design.pitch(self) -> F64 {
+  (thickness, radius) = (@thickness() / 1000.0, F64(@radius()) / 1000.0)
+  0.253 * thickness * @metal.sound_speed / (radius * radius) / 2.0
+}
+
+pub fn Design.is_playable(self) -> Bool { @pitch() <= F64(highest_pitch) }
+
+// Which coin a piece is of. Two coins may share a name and a design, but never this.
+pub type Origin = stock(Stock) | trial
+
+// All that there is to know of a piece. Each has its own copy, so nothing changes one that's out.
+pub data Kind { origin: Origin, label: Text, motto: Text, design: Design }
+  where design.is_playable()
+
+table measures(stock: Stock) -> (Value, Metal, Edge, Diameter, Gauge) {
+  :minnow  => (1, :tin, :smooth, 22, 16)
+  :tide    => (2, :copper, :reeded, 28, 20)
+  :compass => (5, :bronze, :smooth, 32, 20)
+  :tower   => (10, :nickel, :faceted, 34, 26)
+  :sol     => (20, :gold, :scalloped, 38, 24)
+  :moon    => (50, :silver, :milled, 44, 32)
+}
+
+pub fn Stock.kind(self) -> Kind {
+  (value, metal, edge, diameter, gauge) = measures(self)
+  design = Design { diameter, gauge, metal, edge, emblem: self, has_hole: self == :compass, value }
+  Kind { origin: :stock(self), label: @label, motto: @motto, design }
+}
+
+pub const first_six: List<Kind> = Stock.all.map(stock => stock.kind())
 
 pub type Face = heads | tails
 

@@ -1,8 +1,9 @@
 import ./plane { point }
+import ./samples { sol }
 
 fn thrown(drag: F64, held: F64) -> (Throw, Int) {
   luck = Luck { top: :heads, turn: :clockwise, heading: 1.0 }
-  flick = Grip { kind: :sol, luck, from: point(5, 5), to: point(5.0, 5.0 + drag), held }.flick()
+  flick = Grip { kind: sol, luck, from: point(5, 5), to: point(5.0, 5.0 + drag), held }.flick()
   (flick.throw, flick.strength)
 }
 

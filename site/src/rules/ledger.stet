@@ -1,17 +1,17 @@
 // The money changer's book of how the visitor's coins have ended.
 import json { Json }
 import ./counter { Event }
-import ./currency { Face, Kind }
+import ./currency { Face, Stock }
 import ./surface { Surface }
 
-pub data Record { kind: Kind, surface: Surface, milliseconds: Int }
+pub data Record { kind: Stock, surface: Surface, milliseconds: Int }
 pub Record is Json
 
 pub data Ledger { heads: u32 = 0, tails: u32 = 0, records: List<Record> = [] }
 pub Ledger is Json
 
 // The longest that a coin of this kind has run before it came to rest on this slab.
-pub fn Ledger.longest(self, kind: Kind, surface: Surface) -> Int? {
+pub fn Ledger.longest(self, kind: Stock, surface: Surface) -> Int? {
   claim match result {
     some(milliseconds) => @records.has(Record { kind, surface, milliseconds })
     none => every record in @records { record.kind != kind or record.surface != surface }
@@ -41,10 +41,10 @@ pub fn Ledger.enter(edit self, event: Event) {
   claim @tails == min(old @tails + tally(event, :tails), u32.max_value())
 
   // A coin that comes to rest sets the record for its own kind and slab, unless that was longer.
-  claim every kind: Kind, surface: Surface {
+  claim every kind: Stock, surface: Surface {
     was = old @longest(kind, surface)
     if event.cause == :came_to_rest
-        and event.coin.kind == kind
+        and event.coin.kind.origin == :stock(kind)
         and event.coin.surface() == surface {
       @longest(kind, surface) == max(was else event.coin.age, event.coin.age)
     } else {
@@ -60,7 +60,8 @@ pub fn Ledger.enter(edit self, event: Event) {
   }
 
   if event.cause == :slapped { return }
-  (kind, surface) = (coin.kind, coin.surface())
+  :stock(kind) = coin.kind.origin else return
+  surface = coin.surface()
   match @records.find_where(record => record.kind == kind and record.surface == surface) {
     some(i) => @records[i].milliseconds = max(@records[i].milliseconds, coin.age)
     none => @records.push(Record { kind, surface, milliseconds: coin.age })

@@ -1,9 +1,10 @@
 import ./coin { Coin, Flick }
 import ./counter { Cause, Counter }
-import ./currency { Face }
+import ./currency { Face, Kind }
+import ./samples { sol }
 
 fn ending(cause: Cause, surface: Surface, top: Face, age: Int) -> Event {
-  var coin = Coin(0, Flick { kind: :sol, place: surface.center(), throw: :drop, strength: 0, top })
+  var coin = Coin(0, Flick { kind: sol, place: surface.center(), throw: :drop, strength: 0, top })
   for _ in 0..age { coin.tick() }
   Event { cause, coin }
 }
@@ -50,9 +51,9 @@ test "it agrees with a plain tally of the coins that were seen to stop" (steps: 
     expect ledger.tails == faces.count((_, face) => face == :tails)
 
     // A flat coin can be nudged across a seam before it's seen, so this takes the slabs together.
-    for kind in Kind.all {
-      expect Surface.all.filter_map(slab => ledger.longest(kind, slab)).max()
-        == left_alone.filter(coin => coin.kind == kind).map(coin => coin.age).max()
+    for stock in Stock.all {
+      expect Surface.all.filter_map(slab => ledger.longest(stock, slab)).max()
+        == left_alone.filter(coin => coin.kind.origin == :stock(stock)).map(coin => coin.age).max()
     }
   }
 }

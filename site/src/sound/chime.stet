@@ -19,13 +19,13 @@ pub fn Chime.new(strike: Strike, sample_rate: F64) -> Chime {
 }
 
 fn tones_and_strength(strike: Strike) -> (List<Tone>, F64) {
-  kind = strike.source.kind
-  slab = timbre.of_slab(strike.source.surface, kind)
+  design = strike.source.kind.design
+  slab = timbre.of_slab(strike.source.surface, design)
   match strike.cause {
-    :flicked => (slab + timbre.of_coin(kind, 0.7, 4.0), 0.6)
-    :hit_rail(speed) => (timbre.of_rail + timbre.of_coin(kind, 0.4, 1.5), speed / 170.0)
-    :hit_coin(speed) => (timbre.of_coin(kind, 0.5, 2.0), speed / 170.0)
-    :came_to_rest => (slab + timbre.of_coin(kind, 0.08, 1.0), 1.3)
+    :flicked => (slab + timbre.of_coin(design, 0.7, 4.0), 0.6)
+    :hit_rail(speed) => (timbre.of_rail + timbre.of_coin(design, 0.4, 1.5), speed / 170.0)
+    :hit_coin(speed) => (timbre.of_coin(design, 0.5, 2.0), speed / 170.0)
+    :came_to_rest => (slab + timbre.of_coin(design, 0.08, 1.0), 1.3)
     :slapped => (slab + timbre.of_finger, 1.3)
   }
 }

@@ -1,11 +1,12 @@
 import ../rules/coin { Flick }
 import ../rules/counter { Cause, Counter }
 import ../rules/plane { point }
+import ../rules/samples { moon }
 
 // Posts a cue for each of twenty frames, in which a Moon is flicked and knocks on the rail.
 fn post_a_roll(edit outbox: Outbox, now: MonotonicTime) {
   var counter = Counter()
-  _ = counter.flick(Flick { kind: :moon, place: point(130, 0), throw: :roll, strength: 100 })
+  _ = counter.flick(Flick { kind: moon, place: point(130, 0), throw: :roll, strength: 100 })
   for _ in 0..20 {
     counter.advance(16)
     events = counter.take_events()

@@ -2,10 +2,11 @@
 import math { tau }
 import ../rules/coin { Coin, Flick }
 import ../rules/counter { Counter }
-import ../rules/currency { Kind }
+import ../rules/currency { Kind, first_six }
 import ../rules/motion { Throw, Turn, full_lap }
 import ../rules/plane { point, radians, toward }
 import ../rules/surface { Surface }
+import ../rules/samples { compass, minnow, moon, sol, tide }
 
 type Studio { counter: Counter, synth: Synth, pace: F64 = 1.0, is_muted: Bool = false }
 
@@ -82,7 +83,7 @@ fn passes_of(take coin: Coin, ticks: Int) -> List<Int> {
 
 test "a tap is heard each time that the contact point passes the front, at either pace" {
   slowness = each(1, 5)
-  var studio = studio_with(:compass, :stone, turn: each(Turn.all))
+  var studio = studio_with(compass, :stone, turn: each(Turn.all))
   studio.pace = 1.0 / F64(slowness)
 
   // In this time the coin goes from 7 laps a second to 25.
@@ -94,7 +95,7 @@ test "a tap is heard each time that the contact point passes the front, at eithe
 
 test "the whir sways to the side where the contact point is seen" {
   (yaw, right) = each((0, point(1, 0)), (full_lap / 4, point(0, -1)))
-  var Studio { counter, synth, .. } = studio_with(:sol, :glass, turn: each(Turn.all))
+  var Studio { counter, synth, .. } = studio_with(sol, :glass, turn: each(Turn.all))
   var block = List.filled(2 * 240, F32(0.0))
   for _ in 0..200 {
     synth.hear(Cue(counter.coins, [], 0.2, yaw))
@@ -107,7 +108,7 @@ test "the whir sways to the side where the contact point is seen" {
 }
 
 test "the whir swells to the end, and then there's silence" {
-  var studio = studio_with(each(Kind.all), each(Surface.all))
+  var studio = studio_with(each(first_six), each(Surface.all))
   _ = studio.counter.take_events()
   var samples = List<F64>()
   while not studio.counter.is_still() { samples += studio.record(1) }
@@ -118,7 +119,7 @@ test "the whir swells to the end, and then there's silence" {
 }
 
 test "a slap silences a coin in a fifth of a second, even the ring of its flick" {
-  var studio = studio_with(:moon, each(Surface.all), throw: each(Throw.all))
+  var studio = studio_with(moon, each(Surface.all), throw: each(Throw.all))
   expect peak(studio.record(3)) > 0.05
   studio.counter.slap(0)
   _ = studio.record(10)
@@ -126,7 +127,7 @@ test "a slap silences a coin in a fifth of a second, even the ring of its flick"
 }
 
 test "switching the sound off, or clearing a coin away, silences even the ring of its flick" {
-  var studio = studio_with(:moon, :glass)
+  var studio = studio_with(moon, :glass)
   expect peak(studio.record(3)) > 0.05
   if each(true, false) { studio.is_muted = true } else { studio.counter.pick_up(0) }
   _ = studio.record(1)
@@ -134,7 +135,7 @@ test "switching the sound off, or clearing a coin away, silences even the ring o
 }
 
 test "the whir stops when the cues do, and comes back with them" {
-  var studio = studio_with(:minnow, :glass)
+  var studio = studio_with(minnow, :glass)
   _ = studio.record(10)
   var block = List.filled(256, F32(0.0))
   for _ in 0..125 { studio.synth.fill(edit block) }
@@ -150,18 +151,18 @@ fn whir_on(kind: Kind, surface: Surface) -> List<F64> {
 
 test "wood sounds duller than glass or stone" {
   other = each(Surface.glass, Surface.stone)
-  expect brightness(whir_on(:sol, :wood)) < brightness(whir_on(:sol, other))
+  expect brightness(whir_on(sol, :wood)) < brightness(whir_on(sol, other))
 }
 
 test "a coin rings at the pitch that its size and metal give it" {
   // These are 0.253 × 0.0032 × 2680 / 0.022² / 2, and 0.253 × 0.002 × 3500 / 0.016² / 2.
-  (kind, own, other) = each((Kind.moon, 2241.5, 3459.0), (Kind.compass, 3459.0, 2241.5))
+  (kind, own, other) = each((moon, 2241.5, 3459.0), (compass, 3459.0, 2241.5))
   sound = whir_on(kind, :wood)
   expect strength_at(sound, own) > 10.0 * strength_at(sound, other)
 }
 
 test "the ridges of a rolling coin buzz at the rate that they meet the counter" {
-  var studio = studio_with(:tide, :wood, throw: :roll)
+  var studio = studio_with(tide, :wood, throw: :roll)
   _ = studio.counter.take_events()
   sound = studio.record(12)
 
@@ -173,7 +174,7 @@ test "the ridges of a rolling coin buzz at the rate that they meet the counter" 
 test "a counterful of colliding coins never clips, at any sample rate" {
   var studio = Studio { counter: Counter(), synth: Synth(each(8000.0, 44_100.0, 192_000.0)) }
   for i in 0..12 {
-    flick = Flick { kind: Kind.all[i % 6], place: point(0, 0), throw: :roll, strength: 100 }
+    flick = Flick { kind: first_six[i % 6], place: point(0, 0), throw: :roll, strength: 100 }
     _ = studio.counter.flick(Flick { ..flick, heading: F64(i) })
   }
 
@@ -182,7 +183,7 @@ test "a counterful of colliding coins never clips, at any sample rate" {
 }
 
 test "the knock of the wood stops when a coin rolls onto the glass" {
-  var studio = studio_with(:compass, :wood, throw: :roll)
+  var studio = studio_with(compass, :wood, throw: :roll)
   _ = studio.counter.take_events()
   on_wood = studio.record(10)
   _ = studio.record(4)
@@ -234,7 +235,7 @@ fn Studio.largest_jump(edit self, frames: Int) -> F64 {
 }
 
 test "a coin crosses a seam without a click" {
-  var studio = studio_with(each(Kind.all), each(Surface.wood, Surface.glass), throw: :roll)
+  var studio = studio_with(each(first_six), each(Surface.wood, Surface.glass), throw: :roll)
   slab = studio.counter.coins[0].surface()
   expect studio.largest_jump(20) < 0.02
   expect studio.counter.coins[0].surface() != slab
@@ -243,7 +244,7 @@ test "a coin crosses a seam without a click" {
 test "a crowd of knocks doesn't cut off the ring of an earlier one" {
   var studio = Studio { counter: Counter(), synth: Synth(48_000.0) }
   for i in 0..12 {
-    flick = Flick { kind: :moon, place: point(0, 0), throw: :roll, strength: 100, heading: F64(i) }
+    flick = Flick { kind: moon, place: point(0, 0), throw: :roll, strength: 100, heading: F64(i) }
     _ = studio.counter.flick(flick)
   }
 

@@ -1,5 +1,5 @@
 // The tones at which each coin and each slab rings.
-import ../rules/currency { Kind }
+import ../rules/currency { Design }
 import ../rules/surface { Surface }
 
 // `decay` is the seconds that it takes to fade to about a third.
@@ -11,17 +11,10 @@ fn tone(hertz: F64, decay: F64, level: F64) -> Tone { Tone { hertz, decay, level
 // sounds like metal.
 const disc_modes = [1.0, 1.73, 2.33, 3.91]
 
-// A real disc rings at 0.253 × thickness × sound speed / radius². That's piercing, so these coins
-// are an octave lower.
-fn pitch(kind: Kind) -> F64 {
-  (thickness, radius) = (kind.thickness / 1000.0, F64(kind.radius) / 1000.0)
-  0.253 * thickness * kind.metal.sound_speed / (radius * radius) / 2.0
-}
-
 // `freedom` is 1 for a coin that rings in the air, and less for one that's touching something.
-pub fn of_coin(kind: Kind, freedom: F64, level: F64) -> List<Tone> {
+pub fn of_coin(design: Design, freedom: F64, level: F64) -> List<Tone> {
   disc_modes.map(ratio => {
-    tone(pitch(kind) * ratio, kind.metal.ring * freedom / 4.0 / ratio, level / ratio)
+    tone(design.pitch() * ratio, design.metal.ring * freedom / 4.0 / ratio, level / ratio)
   })
 }
 
@@ -42,8 +35,8 @@ fn slab_tones(surface: Surface) -> List<Tone> {
 }
 
 // A larger coin draws a deeper note from the same slab.
-pub fn of_slab(surface: Surface, kind: Kind) -> List<Tone> {
-  shift = (16.0 / F64(kind.radius)).sqrt()
+pub fn of_slab(surface: Surface, design: Design) -> List<Tone> {
+  shift = (16.0 / F64(design.radius())).sqrt()
   slab_tones(surface).map(each_tone => Tone { ..each_tone, hertz: each_tone.hertz * shift })
 }
 

@@ -43,7 +43,8 @@ pub fn Voice.new(whir: Whir, pace: F64, sample_rate: F64) -> Voice {
 }
 
 fn body_of(source: Source, sample_rate: F64) -> Body {
-  tones = timbre.of_slab(source.surface, source.kind) + timbre.of_coin(source.kind, 0.16, 0.55)
+  design = source.kind.design
+  tones = timbre.of_slab(source.surface, design) + timbre.of_coin(design, 0.16, 0.55)
   Body(tones, sample_rate)
 }
 
@@ -80,7 +81,7 @@ pub fn Voice.follow(edit self, whir: Whir, pace: F64) {
 
   behind = (lap_of(whir) - @lap + 0.5).floor_mod(1.0) - 0.5
   @wanted_lap_rate = rate_of(whir) * pace + @climb * glide_time + catch_up * behind
-  @wanted_bump_rate = whir.rim_rate * F64(whir.source.kind.edge.bumps) * pace
+  @wanted_bump_rate = whir.rim_rate * F64(whir.source.kind.design.edge.bumps) * pace
   @whir = whir
 }
 
@@ -88,7 +89,7 @@ pub fn Voice.follow(edit self, whir: Whir, pace: F64) {
 data Forces { tap: F64, click: F64, hiss: F64 }
 
 fn Voice.forces(self) -> Forces {
-  weight = F64(@whir.source.kind.radius + 8) / 30.0
+  weight = F64(@whir.source.kind.design.radius() + 8) / 30.0
   blow = weight * @sample_rate.sqrt()
 
   // An upright coin only hums, and it taps harder the further that it swings its weight about.

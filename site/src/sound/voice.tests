@@ -1,12 +1,13 @@
 // These tests time the taps in the synthesizer's samples against the contact points on the counter.
 import ../rules/coin { Coin, Flick }
 import ../rules/counter { Counter }
-import ../rules/currency { Kind }
+import ../rules/currency { Kind, first_six }
 import ../rules/motion { Bearing, Percent, Throw, Turn }
 import ../rules/plane { point }
 import ../rules/surface { Surface }
 import ./cue { Cue }
 import ./synth { Synth }
+import ../rules/samples { minnow, moon, sol, tide }
 
 const samples_a_millisecond = 48
 
@@ -156,7 +157,7 @@ fn Recording.strays(self, tolerance: Int = 3) -> List<Int> {
 
 test "a dropped or spun coin taps once for each lap, right through its last shiver" {
   set_time_limit(120s)
-  (kind, slab, throw) = (each(Kind.all), each(Surface.all), each(Throw.drop, Throw.spin))
+  (kind, slab, throw) = (each(first_six), each(Surface.all), each(Throw.drop, Throw.spin))
   recording =
     record([Flick { kind, place: slab.center(), throw, strength: 80, turn: each(Turn.all) }])
   expect recording.passes.size > 60 and recording.fastest > 100.0
@@ -166,7 +167,7 @@ test "a dropped or spun coin taps once for each lap, right through its last shiv
 test "the taps keep time at 30 and 120 frames a second, and in slow motion" {
   set_time_limit(120s)
   flick = Flick {
-    kind: each(Kind.minnow, Kind.moon),
+    kind: each(minnow, moon),
     place: Surface.wood.center(),
     throw: :spin,
     strength: 0,
@@ -178,7 +179,7 @@ test "the taps keep time at 30 and 120 frames a second, and in slow motion" {
 
 test "a rolling coin's taps stay with its contact point over the seams and off the rails" {
   set_time_limit(120s)
-  (kind, slab, turn) = (each(Kind.all), each(Surface.all), each(Turn.all))
+  (kind, slab, turn) = (each(first_six), each(Surface.all), each(Turn.all))
   recording = record([Flick { kind, place: slab.center(), throw: :roll, strength: 80, turn }])
   expect recording.passes.size > 60 and not recording.swings.is_empty()
   expect recording.strays() == []
@@ -186,7 +187,7 @@ test "a rolling coin's taps stay with its contact point over the seams and off t
 
 test "the taps keep time on a sound card whose clock is a thousandth fast or slow" {
   set_time_limit(120s)
-  flick = Flick { kind: :moon, place: point(0, 0), throw: :spin, strength: 100 }
+  flick = Flick { kind: moon, place: point(0, 0), throw: :spin, strength: 100 }
   recording = record([flick], stated_rate: each(47_952.0, 48_048.0))
 
   // If the voice didn't steer, it would end this twenty milliseconds out.
@@ -195,7 +196,7 @@ test "the taps keep time on a sound card whose clock is a thousandth fast or slo
 }
 
 test "the taps stay on the viewer's side each time that a phone is turned" {
-  flick = Flick { kind: :sol, place: point(0, 0), throw: :drop, strength: 0, turn: each(Turn.all) }
+  flick = Flick { kind: sol, place: point(0, 0), throw: :drop, strength: 0, turn: each(Turn.all) }
   recording = record([flick], turn_time: 700)
   expect recording.passes.size > 60 and recording.strays() == []
 }
@@ -203,7 +204,7 @@ test "the taps stay on the viewer's side each time that a phone is turned" {
 // Twelve coins of every kind and throw, which start in a huddle.
 fn counterful() -> List<Flick> {
   List.filled_by(12, i => Flick {
-    kind: Kind.all[i / 2],
+    kind: first_six[i / 2],
     place: point(F64(i % 4) * 45.0 - 90.0, F64(i / 4) * 45.0 - 45.0),
     throw: Throw.all[i % 3],
     strength: 9 * i,
@@ -251,14 +252,14 @@ test "any flick taps once for each lap, to within 8 ms" (
 // Its whirl soars and then levels off, so the voice overshoots for a frame.
 test "a roll that topples all at once after six knocks is still within 4 ms" {
   place = point(-94.9, -32)
-  recording = record([Flick { kind: :minnow, place, throw: :roll, strength: 100, heading: 237.0 }])
+  recording = record([Flick { kind: minnow, place, throw: :roll, strength: 100, heading: 237.0 }])
   expect recording.swings.size == 6 and recording.strays(tolerance: 4) == []
 }
 
 test "a coin that's rolled along the back rail skips off it, with one tap for each arc" {
   place = point(-58.5, -68)
   flick = Flick {
-    kind: :tide,
+    kind: tide,
     place,
     throw: :roll,
     strength: 0,
@@ -272,7 +273,7 @@ test "a coin that's rolled along the back rail skips off it, with one tap for ea
 }
 
 test "the ridges click as often as the rim that's drawn brings one to the counter" {
-  (kind, throw) = (each(Kind.all), each(Throw.all))
+  (kind, throw) = (each(first_six), each(Throw.all))
   var counter = Counter(), block = List.filled(2 * samples_a_millisecond, F32(0.0)), clicks = 0.0
   _ = counter.flick(Flick { kind, place: Surface.wood.center(), throw, strength: 0 })
   var voice = Voice(Cue(counter.coins, [], 1.0, 0).whirs[0], 1.0, 48_000.0)
@@ -283,6 +284,6 @@ test "the ridges click as often as the rim that's drawn brings one to the counte
     counter.advance(1)
   }
 
-  bumps = counter.coins[0].rolled / tau * F64(kind.edge.bumps)
+  bumps = counter.coins[0].rolled / tau * F64(kind.design.edge.bumps)
   expect clicks.is_near(bumps, 0.04 * bumps)
 }
