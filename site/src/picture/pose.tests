@@ -1,8 +1,8 @@
 import ../rules/coin { Flick }
-import ../rules/currency { Kind, first_six }
+import ../rules/currency { Kind }
 import ../rules/motion { Throw, Turn }
 import ./outline { outline }
-import ../rules/samples { moon }
+import ../rules/samples { assorted, moon }
 
 fn coin_after(ticks: Int, throw: Throw, turn: Turn) -> Coin {
   var coin = Coin(0, Flick { kind: moon, place: point(0, 0), throw, strength: 50, turn })
@@ -89,7 +89,7 @@ test "a finger anywhere on a moving coin finds it, whatever lies flat around it"
 
 test "a finger anywhere on a flat coin finds it, and one that's 5 mm clear of it doesn't" {
   camera = each(Camera.fitting(900, 434), Camera.fitting(368, 552))
-  coin = flat_coin(0, each(first_six), point(20, -30))
+  coin = flat_coin(0, each(assorted), point(20, -30))
   expect pixels_on(coin, camera).all(pixel => coin_at(pixel, [coin], camera)?.id == 0)
   for way in outline(:smooth) {
     clear = camera.pixel(camera.spot(coin.place + way * (coin.radius() + 5.0)))
@@ -97,10 +97,16 @@ test "a finger anywhere on a flat coin finds it, and one that's 5 mm clear of it
   }
 }
 
+// A thick coin looks larger when it's on its rim.
+fn size_of(kind: Kind) -> F64 { (F64(kind.design.diameter) + kind.design.thickness()) / 2.0 }
+
 test "where two spinning coins overlap, a finger finds the one that's nearer for its size" {
   camera = each(Camera.fitting(900, 434), Camera.fitting(368, 552))
-  (back, front, front_id) = (each(first_six), each(first_six), each(0, 1))
-  apart = toward(pi / 2.0 - camera.yaw) * F64(back.design.radius() + front.design.radius())
+  (back, front, front_id) = (each(assorted), each(assorted), each(0, 1))
+
+  // Any further apart, a small coin in front of a large one wouldn't overlap it.
+  distance = 0.8 * F64(back.design.radius() + front.design.radius())
+  apart = toward(pi / 2.0 - camera.yaw) * distance
   coins = [(1 - front_id, back, point(0, 0)), (front_id, front, apart)].map(((id, kind, place)) => {
     Coin(id, Flick { kind, place, throw: :spin, strength: 0 })
   })
@@ -110,8 +116,8 @@ test "where two spinning coins overlap, a finger finds the one that's nearer for
     camera.pixel((pose.lower + pose.upper) / 2)
   }) else panic("there are two")
 
-  // At this share of the way, it's the same number of radii from each middle.
-  even = F64(back.design.radius()) / F64(back.design.radius() + front.design.radius())
+  // At this share of the way, it's as far from each middle for that coin's size.
+  even = size_of(back) / (size_of(back) + size_of(front))
   for (share, nearer) in [(even - 0.02, coins[0]), (even + 0.02, coins[1])] {
     pixel = from.mix(to, share)
     expect coins.all(coin => coin_at(pixel, [coin], camera) is not none)

@@ -1,6 +1,6 @@
 import ./plane { point }
 import ./currency { first_six }
-import ./samples { moon, tide }
+import ./samples { assorted, briefest, design_of, grandest, trial_of, moon, tide }
 
 fn at_rest(flick: Flick) -> Coin {
   var coin = Coin(0, flick)
@@ -13,7 +13,7 @@ fn spin_time(kind: Kind, surface: Surface, strength: Percent = 50) -> Int {
 }
 
 test "every coin spins longest on glass and shortest on wood" {
-  kind = each(first_six)
+  kind = each(assorted)
   expect spin_time(kind, :wood) < spin_time(kind, :stone) < spin_time(kind, :glass)
 }
 
@@ -30,8 +30,7 @@ test "a coin shows a face only once it's flat" {
 }
 
 test "as a coin settles, its contact point races and its face turns lazily" {
-  var coin =
-    Coin(0, Flick { kind: each(first_six), place: point(0, 0), throw: :drop, strength: 50 })
+  var coin = Coin(0, Flick { kind: each(assorted), place: point(0, 0), throw: :drop, strength: 50 })
   var last = copy coin
   loop {
     coin.tick()
@@ -60,4 +59,31 @@ test "a rolling coin sets off where it's aimed, and curves to the side that it l
 test "a coin that's put down over a rail is moved inside it" {
   coin = Coin(0, Flick { kind: moon, place: point(900, -900), throw: :drop, strength: 0 })
   expect coin.place == point(134, -60) and coin.surface() == :stone
+}
+
+test "a design spins for as long as its size, metal and edge say" {
+  (design, tenths) = each(
+    (moon.design, 229),
+    (design_of(44, 32, :gold, :milled), 206),
+    (design_of(30, 32, :silver, :milled), 176),
+    (design_of(44, 32, :silver, :faceted), 168),
+  )
+  expect spin_time(trial_of(design), :glass, 60) / 100 == tenths
+}
+
+expect spin_time(briefest, :wood, 60) / 100 == 27
+expect spin_time(grandest, :glass, 100) / 100 == 305
+
+test "a name, an emblem, a hole and a value change nothing of how a coin moves" (
+  kind: Kind,
+  looks: Kind,
+  throw: Throw,
+) {
+  Design { emblem, has_hole, value, .. } = looks.design
+  [plain, altered] = [
+    kind,
+    Kind { ..looks, design: Design { ..kind.design, emblem, has_hole, value } },
+  ].map(thrown => at_rest(Flick { kind: thrown, place: point(-100, 0), throw, strength: 0 }))
+    else panic("there are two")
+  expect (altered.age, altered.place, altered.motion) == (plain.age, plain.place, plain.motion)
 }

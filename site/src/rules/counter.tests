@@ -2,7 +2,7 @@ import math { pi }
 import ./currency { Face, Kind }
 import ./motion { Percent, Throw, Turn }
 import ./plane { toward }
-import ./samples { moon, tide }
+import ./samples { grandest, moon, tide }
 
 fn drop_at(x: F64, y: F64, kind: Kind = tide) -> Flick {
   Flick { kind, place: point(x, y), throw: :drop, strength: 0 }
@@ -89,7 +89,7 @@ fn expect_tidy(counter: Counter) {
 
 test "twelve of the largest coins on one spot spread out" {
   (x, y) = each((0.0, 0.0), (156.0, 82.0), (0.0, -82.0), (-156.0, 0.0))
-  var counter = counter_with(List.filled(12, drop_at(x, y, kind: moon)))
+  var counter = counter_with(List.filled(12, drop_at(x, y, kind: each(moon, grandest))))
   counter.advance(10_000)
   expect_tidy(counter)
 }

@@ -63,10 +63,9 @@ pub fn Design.hole(self) -> F64 {
 }
 
 // A real disc rings at 0.253 × thickness × sound speed / radius². That's piercing, so these coins
-// are an octave lower.
+// are an octave lower. The units are gathered into one division, so that a half hertz is exact.
 pub fn Design.pitch(self) -> F64 {
-  (thickness, radius) = (@thickness() / 1000.0, F64(@radius()) / 1000.0)
-  0.253 * thickness * @metal.sound_speed / (radius * radius) / 2.0
+  F64(253 * @gauge) * @metal.sound_speed / F64(5 * @diameter * @diameter)
 }
 
 pub fn Design.is_playable(self) -> Bool { @pitch() <= F64(highest_pitch) }

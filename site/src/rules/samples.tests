@@ -1,5 +1,5 @@
 // Coins for the tests to throw.
-import ./currency { Kind, Stock }
+import ./currency { Design, Diameter, Edge, Gauge, Kind, Metal, Stock, first_six }
 
 pub const minnow: Kind = Stock.minnow.kind()
 pub const tide: Kind = Stock.tide.kind()
@@ -7,3 +7,20 @@ pub const compass: Kind = Stock.compass.kind()
 pub const tower: Kind = Stock.tower.kind()
 pub const sol: Kind = Stock.sol.kind()
 pub const moon: Kind = Stock.moon.kind()
+
+pub fn design_of(diameter: Diameter, gauge: Gauge, metal: Metal, edge: Edge) -> Design {
+  Design { ..moon.design, diameter, gauge, metal, edge }
+}
+
+pub fn trial_of(design: Design) -> Kind {
+  Kind { origin: :trial, label: "Trial", motto: "", design }
+}
+
+// The far corners of what can be designed.
+pub const briefest: Kind = trial_of(design_of(20, 12, :tin, :faceted))
+pub const grandest: Kind = trial_of(design_of(50, 40, :silver, :smooth))
+pub const shrillest: Kind = trial_of(design_of(24, 26, :bronze, :milled))
+pub const deepest: Kind = trial_of(design_of(50, 12, :gold, :scalloped))
+pub const stoutest: Kind = trial_of(design_of(20, 30, :gold, :reeded))
+
+pub const assorted: List<Kind> = first_six + [briefest, grandest, shrillest, deepest, stoutest]

@@ -6,7 +6,7 @@ import ../rules/currency { Kind, first_six }
 import ../rules/motion { Throw, Turn, full_lap }
 import ../rules/plane { point, radians, toward }
 import ../rules/surface { Surface }
-import ../rules/samples { compass, minnow, moon, sol, tide }
+import ../rules/samples { assorted, grandest, shrillest, compass, minnow, moon, sol, tide }
 
 type Studio { counter: Counter, synth: Synth, pace: F64 = 1.0, is_muted: Bool = false }
 
@@ -108,7 +108,7 @@ test "the whir sways to the side where the contact point is seen" {
 }
 
 test "the whir swells to the end, and then there's silence" {
-  var studio = studio_with(each(first_six), each(Surface.all))
+  var studio = studio_with(each(assorted), each(Surface.all))
   _ = studio.counter.take_events()
   var samples = List<F64>()
   while not studio.counter.is_still() { samples += studio.record(1) }
@@ -155,8 +155,13 @@ test "wood sounds duller than glass or stone" {
 }
 
 test "a coin rings at the pitch that its size and metal give it" {
-  // These are 0.253 × 0.0032 × 2680 / 0.022² / 2, and 0.253 × 0.002 × 3500 / 0.016² / 2.
-  (kind, own, other) = each((moon, 2241.5, 3459.0), (compass, 3459.0, 2241.5))
+  // These are 0.253 × 0.0032 × 2680 / 0.022² / 2, and 0.253 × 0.002 × 3500 / 0.016² / 2, and so on.
+  (kind, own, other) = each(
+    (moon, 2241.5, 3459.0),
+    (compass, 3459.0, 2241.5),
+    (grandest, 2169.7, 3459.0),
+    (shrillest, 7994.1, 2241.5),
+  )
   sound = whir_on(kind, :wood)
   expect strength_at(sound, own) > 10.0 * strength_at(sound, other)
 }
@@ -235,7 +240,7 @@ fn Studio.largest_jump(edit self, frames: Int) -> F64 {
 }
 
 test "a coin crosses a seam without a click" {
-  var studio = studio_with(each(first_six), each(Surface.wood, Surface.glass), throw: :roll)
+  var studio = studio_with(each(assorted), each(Surface.wood, Surface.glass), throw: :roll)
   slab = studio.counter.coins[0].surface()
   expect studio.largest_jump(20) < 0.02
   expect studio.counter.coins[0].surface() != slab

@@ -7,7 +7,7 @@ import ../rules/plane { point }
 import ../rules/surface { Surface }
 import ./cue { Cue }
 import ./synth { Synth }
-import ../rules/samples { minnow, moon, sol, tide }
+import ../rules/samples { assorted, briefest, grandest, minnow, moon, sol, tide }
 
 const samples_a_millisecond = 48
 
@@ -157,7 +157,7 @@ fn Recording.strays(self, tolerance: Int = 3) -> List<Int> {
 
 test "a dropped or spun coin taps once for each lap, right through its last shiver" {
   set_time_limit(120s)
-  (kind, slab, throw) = (each(first_six), each(Surface.all), each(Throw.drop, Throw.spin))
+  (kind, slab, throw) = (each(assorted), each(Surface.all), each(Throw.drop, Throw.spin))
   recording =
     record([Flick { kind, place: slab.center(), throw, strength: 80, turn: each(Turn.all) }])
   expect recording.passes.size > 60 and recording.fastest > 100.0
@@ -177,9 +177,20 @@ test "the taps keep time at 30 and 120 frames a second, and in slow motion" {
   expect recording.passes.size > 60 and recording.strays() == []
 }
 
+// In slow motion the counter moves only every 5 ms. With few frames as well, a tap can be 4 ms out,
+// as one of a Sol's is.
+test "so do the taps of the briefest and the grandest designs" {
+  set_time_limit(120s)
+  (kind, frame, slowness) = (each(briefest, grandest), each(8, 33), each(1, 5))
+  flick = Flick { kind, place: Surface.wood.center(), throw: :spin, strength: 0 }
+  recording = record([flick], frame: frame, slowness: slowness)
+  tolerance = if (frame, slowness) == (33, 5) { 4 } else { 3 }
+  expect recording.passes.size > 60 and recording.strays(tolerance: tolerance) == []
+}
+
 test "a rolling coin's taps stay with its contact point over the seams and off the rails" {
   set_time_limit(120s)
-  (kind, slab, turn) = (each(first_six), each(Surface.all), each(Turn.all))
+  (kind, slab, turn) = (each(assorted), each(Surface.all), each(Turn.all))
   recording = record([Flick { kind, place: slab.center(), throw: :roll, strength: 80, turn }])
   expect recording.passes.size > 60 and not recording.swings.is_empty()
   expect recording.strays() == []
@@ -273,7 +284,7 @@ test "a coin that's rolled along the back rail skips off it, with one tap for ea
 }
 
 test "the ridges click as often as the rim that's drawn brings one to the counter" {
-  (kind, throw) = (each(first_six), each(Throw.all))
+  (kind, throw) = (each(assorted), each(Throw.all))
   var counter = Counter(), block = List.filled(2 * samples_a_millisecond, F32(0.0)), clicks = 0.0
   _ = counter.flick(Flick { kind, place: Surface.wood.center(), throw, strength: 0 })
   var voice = Voice(Cue(counter.coins, [], 1.0, 0).whirs[0], 1.0, 48_000.0)
