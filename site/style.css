@@ -75,3 +75,7 @@ main > header {
 @media (max-width: 960px) {
   .beside { grid-template-columns: minmax(0, 1fr); }
 }
+
+/* The mint opens beside the counter, and the close-up moves down to make room. */
+.minting { grid-template-rows: auto 1fr; }
+.minting .bench { grid-row: span 2; }

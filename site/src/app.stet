@@ -2,6 +2,7 @@ import widgets/toasts
 import ./book { Book }
 import ./controls { Controls, Keys }
 import ./loupe { Loupe }
+import ./minting { Mint }
 import ./speaker { BrowserSpeaker, Speaker }
 import ./stage { Stage }
 import ./switches { Switches }
@@ -15,8 +16,9 @@ view Page() {
       <h1>"The Money Changer’s Counter"</h1>
       <Switches/>
     </header>
-    <div class="beside">
-      <div><Hints/><Stage/><Tray/><Controls/></div>
+    <div class="beside" class.minting={minting.is_open}>
+      <div class="bench"><Hints/><Stage/><Tray/><Controls/></div>
+      if minting.is_open { <Mint/> }
       <Loupe/>
     </div>
     <div class="beside below"><Book/><Keys/></div>

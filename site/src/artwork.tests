@@ -19,7 +19,11 @@ fn colors_of(tab: BrowserTab, canvas: Str, center: Point, radii: Point) -> List<
 }
 
 fn in_tray(tab: BrowserTab, place: Int) -> List<TestColor> {
-  canvas = css(".tray label:nth-of-type({place + 1}) canvas")
+  filling(tab, css(".tray label:nth-of-type({place + 1}) canvas"))
+}
+
+// The colors of a face that fills its canvas.
+fn filling(tab: BrowserTab, canvas: Str) -> List<TestColor> {
   box = tab.bounding_box(canvas)
   middle = point(box.width, box.height) / 2
   colors_of(tab, canvas, middle, middle)
@@ -102,6 +106,25 @@ test "each coin has the face that it's said to show, on the counter and in the c
         gaps = tray.map(other => (tint(other) - tint(drawn)).length())
         expect gaps.min() == gaps[place]
       }
+    }
+  }
+}
+
+test "the mint shows the emblem and the metal that are set, and another picture for tails" {
+  set_time_limit(240s)
+  tab = open_counter()
+  tab.resize(1280, 800, pixel_ratio: 2.0)
+  tray = List.filled_by(6, place => in_tray(tab, place))
+  tab.click("Mint")
+  for place, kind in first_six {
+    other = (place + 1) % 6
+    tab.type("Emblem", kind.label)
+    tab.type("Metal", first_six[other].design.metal.name)
+    (heads, tails) = (filling(tab, css("#mint-heads")), filling(tab, css("#mint-tails")))
+    expect likeness(heads, tray[place]) > 0.6 and likeness(tails, tray[place]) < 0.6
+    for drawn in [heads, tails] {
+      gaps = tray.map(coin => (tint(coin) - tint(drawn)).length())
+      expect gaps.min() == gaps[other]
     }
   }
 }

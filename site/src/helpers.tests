@@ -54,3 +54,21 @@ pub fn states_of(tab: BrowserTab) -> List<Text> {
 pub fn tallied(tab: BrowserTab) -> Int {
   tab.texts(css(".tally"))[0].words().list().filter_map(word => word.to_int()).sum()
 }
+
+// Sets the mint's sliders, in millimeters and tenths of one, and its metal and edge.
+pub fn design(tab: BrowserTab, diameter: Int, gauge: Int, metal: Str, edge: Str) {
+  tab.type("Diameter", "{diameter}")
+  tab.type("Thickness", "{gauge}")
+  tab.type("Metal", metal)
+  tab.type("Edge", edge)
+}
+
+// All that the mint says of its design, apart from the name.
+pub fn settings(tab: BrowserTab) -> Text {
+  chosen = ["Metal", "Edge", "Emblem", "Value"].map(field => tab.value(field))
+  hole = if tab.is_checked("Hole") { "hole" } else { "no hole" }
+  (tab.texts(css(".mint b")) + chosen + [hole] + tab.texts(css(".mint output"))).join(", ")
+}
+
+// Why the mint says that a design can't be tried or struck, if it does.
+pub fn complaint(tab: BrowserTab) -> Text { tab.texts(css(".mint [role=alert]")).join("") }

@@ -1,8 +1,11 @@
+.drawer { display: grid; grid-template-columns: minmax(0, 1fr) auto; gap: 0.6rem; margin: 0 0.6%; }
+.tools { display: grid; align-content: center; gap: 0.5rem; }
+
 .tray {
   display: grid;
   grid-template-columns: repeat(6, minmax(0, 1fr));
   gap: 0.25rem;
-  margin: 0 0.6%;
+  margin: 0;
   padding: 0.5rem;
   border: 4px solid #3b2416;
   border-radius: 1rem;
@@ -45,6 +48,8 @@ strong { margin-top: 0.2rem; font: 1.05rem/1.3 var(--font-heading); color: #f6e7
 small { display: grid; font-size: 0.74rem; line-height: 1.3; color: #d3b3a8; }
 
 @media (max-width: 600px) {
+  .drawer { grid-template-columns: minmax(0, 1fr); }
+  .tools { grid-auto-flow: column; justify-content: center; }
   .tray { gap: 0; padding: 0.25rem; }
   strong { font-size: 0.8rem; }
   small { display: none; }

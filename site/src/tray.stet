@@ -1,12 +1,30 @@
 // The tray, from which the next coin is chosen.
 import browser
+import icons { Icon }
 import ./artwork
+import ./minting
 import ./picture/pen { pen_of }
-import ./rules/currency { Stock, first_six }
+import ./rules/currency { Kind, Stock, first_six }
 
 pub var chosen = Stock.moon.kind()
 
+fn choose(kind: Kind) {
+  @chosen = kind
+  minting.start_again()
+}
+
 pub view Tray() {
+  <div class="drawer">
+    <Compartments/>
+    <div class="tools">
+      <button id="open-mint" disabled={minting.is_open} on.click={minting.open()}>
+        <Icon name={icons.stamp}/>"Mint"
+      </button>
+    </div>
+  </div>
+}
+
+view Compartments() {
   <fieldset class="tray">
     <legend class="sr-only">"Choose a coin"</legend>
     for i, kind in first_six key kind.label {
@@ -17,7 +35,7 @@ pub view Tray() {
           aria-label={kind.label}
           aria-describedby="about-{i}"
           checked={kind == @chosen}
-          on.change={@chosen = kind}
+          on.change={choose(kind)}
         />
         <span class="well">
           <canvas

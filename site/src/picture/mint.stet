@@ -1,13 +1,24 @@
 // Strikes the picture of each face once, to be squashed and turned wherever a coin is drawn.
 import browser
 import math { tau }
+import unicode
 import ../rules/currency { Design, Face, Kind, first_six }
+import ../rules/draft { Draft }
 import ../rules/plane { point }
 import ./dies { Luster, luster }
 import ./outline { outline }
 import ./pen { Pen, add_polygon, blank_sheet, briefly, start_circle }
 
 const picture_size = 320
+
+// The angles from one letter to the next. A name has more room, since its letters may all be wide.
+const motto_step = tau / 27.0
+const name_step = tau / 21.0
+
+// Any wider, the lettering would run into the stars beneath it.
+const widest_lettering = 19.0 * motto_step
+
+data Lettering { words: Text, step: F64 }
 
 pub type Faces { pictures: Map<Kind, List<HTMLCanvasElement>> }
 
@@ -20,10 +31,15 @@ pub fn Faces.picture(self, kind: Kind, face: Face) -> HTMLCanvasElement {
 }
 
 fn both_faces(kind: Kind) -> List<HTMLCanvasElement> {
-  Face.all.map(face => strike(kind.design, kind.motto, face))
+  step = if kind.origin is :stock(_) { motto_step } else { name_step }
+  Face.all.map(face => strike(kind.design, Lettering { words: kind.motto, step }, face))
 }
 
-fn strike(design: Design, motto: Str, face: Face) -> HTMLCanvasElement {
+pub fn preview(drafted: Draft, face: Face) -> HTMLCanvasElement {
+  strike(drafted.design, Lettering { words: drafted.motto(), step: name_step }, face)
+}
+
+fn strike(design: Design, motto: Lettering, face: Face) -> HTMLCanvasElement {
   pen = blank_sheet(picture_size, picture_size)
   half = F64(picture_size) / 2.0
   pen.set_transform(half / 100.0, 0, 0, half / 100.0, half, half)
@@ -80,14 +96,18 @@ fn fill_rim(pen: Pen, design: Design) {
   pen.fill(:evenodd)
 }
 
-fn fill_heads(pen: Pen, design: Design, motto: Str) {
+fn fill_heads(pen: Pen, design: Design, motto: Lettering) {
   pen.fill(Path2D(dies.emblem(design.emblem)), :evenodd)
   fill_lettering(pen, motto)
 }
 
 fn fill_tails(pen: Pen, design: Design) {
-  fill_lettering(pen, "FREE PORT OF WHIRL")
-  if design.has_hole {
+  fill_lettering(pen, Lettering { words: "FREE PORT OF WHIRL", step: motto_step })
+  if design.has_hole and design.value >= 10 {
+    // Two digits have to fit between the ring round the hole and the beads.
+    pen.font = "bold 34px 'Times New Roman', serif"
+    for x in [-43, 43] { pen.fill_text("{design.value}", x, 11.5, 34) }
+  } else if design.has_hole {
     pen.font = "bold 48px 'Times New Roman', serif"
     for x in [-42, 42] { pen.fill_text("{design.value}", x, 16) }
   } else {
@@ -96,12 +116,17 @@ fn fill_tails(pen: Pen, design: Design) {
   }
 }
 
-fn fill_lettering(pen: Pen, words: Str) {
+fn fill_lettering(pen: Pen, lettering: Lettering) {
   pen.font = "bold 20px Georgia, serif"
-  for i, letter in words.bytes {
+  letters = unicode.graphemes(lettering.words).list()
+
+  // Capitals can outnumber a name's letters, since ß becomes SS. Then they're squeezed.
+  squeeze = min(1.0, widest_lettering / (F64(letters.size) * lettering.step))
+  for i, letter in letters {
     briefly(pen, () => {
-      pen.rotate((F64(i) - F64(words.size - 1) / 2.0) * tau / 27.0)
-      pen.fill_text("{Char(letter)}", 0, -69)
+      pen.rotate((F64(i) - F64(letters.size - 1) / 2.0) * lettering.step * squeeze)
+      pen.scale(squeeze, 1)
+      pen.fill_text(letter, 0, -69, 26)
     })
   }
 }

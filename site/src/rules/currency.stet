@@ -68,6 +68,8 @@ pub fn Design.pitch(self) -> F64 {
   F64(253 * @gauge) * @metal.sound_speed / F64(5 * @diameter * @diameter)
 }
 
+pub fn Design.hertz(self) -> Int { @pitch().round().to_int_clamped() }
+
 pub fn Design.is_playable(self) -> Bool { @pitch() <= F64(highest_pitch) }
 
 // Which coin a piece is of. Two coins may share a name and a design, but never this.

@@ -1,14 +1,12 @@
 import ./samples { design_of }
 
-fn hertz(design: Design) -> F64 { design.pitch().round() }
-
-expect hertz(Stock.moon.kind().design) == 2241.0
-expect hertz(design_of(44, 32, :gold, :milled)) == 1698.0
-expect hertz(design_of(30, 32, :silver, :milled)) == 4822.0
-expect hertz(design_of(20, 12, :tin, :faceted)) == 3795.0
-expect hertz(design_of(50, 40, :silver, :smooth)) == 2170.0
-expect hertz(design_of(24, 26, :bronze, :milled)) == 7994.0
-expect hertz(design_of(24, 34, :silver, :milled)) == 8005.0
+expect Stock.moon.kind().design.hertz() == 2241
+expect design_of(44, 32, :gold, :milled).hertz() == 1698
+expect design_of(30, 32, :silver, :milled).hertz() == 4822
+expect design_of(20, 12, :tin, :faceted).hertz() == 3795
+expect design_of(50, 40, :silver, :smooth).hertz() == 2170
+expect design_of(24, 26, :bronze, :milled).hertz() == 7994
+expect design_of(24, 34, :silver, :milled).hertz() == 8005
 
 // This works in whole numbers, so it would notice a float that fell on the wrong side of a limit.
 test "every size in every metal has its exact pitch, and is playable just up to 8,000 Hz" {
@@ -19,7 +17,7 @@ test "every size in every metal has its exact pitch, and is playable just up to 
         (above, below) = (1265 * gauge * speeds[i], 100 * (diameter / 2).pow(2))
         design = design_of(diameter, gauge, metal, :smooth)
         expect design.is_playable() == (above <= 8000 * below)
-        expect (2 * above + below) / (2 * below) == hertz(design).to_int()
+        expect (2 * above + below) / (2 * below) == design.hertz()
       }
     }
   }
