@@ -1,7 +1,17 @@
-// The pictures that are made once, as the page opens.
+// The pictures that are made once and drawn many times.
+import ./hand
 import ./picture/countertop { Slab, cut_slab }
 import ./picture/mint { Faces }
+import ./play
+import ./rules/currency { first_six }
 import ./rules/surface { Surface }
 
 pub var slabs: List<Slab> = Surface.all.map(surface => cut_slab(surface))
-pub var faces = Faces()
+var struck = Faces()
+
+// There's no end to the designs, so this keeps the faces of just the coins that are in sight.
+pub fn faces() -> Faces {
+  out = play.counter.coins.map(coin => coin.kind) + hand.grips.map((_, grip) => grip.kind)
+  @struck.keep(first_six + out)
+  @struck
+}

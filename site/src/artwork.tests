@@ -149,19 +149,26 @@ fn dots_of(digit: Int) -> List<TestColor> {
   digit_rows.flat_map(row => List.filled_by(8, x => gray(Int(row[9 * digit + x] == '#'))))
 }
 
-// The dots of a digit on a flat coin in the middle of the counter. `x` is how far it is to the
-// right of the face's center, and `height` how tall it is, as shares of the coin's radius.
-fn dots_drawn(tab: BrowserTab, kind: Kind, x: F64, height: F64) -> List<TestColor> {
-  (center, radii) = face_on_counter(tab, kind)
+// The dots of a digit on a face with this center and these radii. `x` is how far it is to the right
+// of the center, and `height` how tall it is, as shares of the coin's radius.
+fn dots_drawn(
+  tab: BrowserTab,
+  canvas: Str,
+  face: (Point, Point),
+  x: F64,
+  height: F64,
+) -> List<TestColor> {
+  (center, radii) = face
   lights = List.filled_by(80, i => {
     dot = point((F64(i % 8) - 3.5) * 0.0917, (F64(i / 8) - 4.5) * 0.1) * height
     at = center + (point(x, 0) + dot) * radii
-    tab.color_at(coins, at.x, at.y).g
+    tab.color_at(canvas, at.x, at.y).g
   })
 
-  // A raised digit is pale and even, so this levels the shadows and glints around it.
+  // A raised digit is pale and even, so this levels the shadows and glints around it. In the mint
+  // it has no sheen, and is so even that the two levels could be one.
   ranked = lights.sorted()
-  lights.map(light => gray(light.clamp(ranked[40], ranked[68])))
+  lights.map(light => gray(light.clamp(min(ranked[40], ranked[68] - 8), ranked[68])))
 }
 
 // The digit that these dots are most like, or "?" if they're like none.
@@ -180,11 +187,33 @@ test "each coin's tails shows its value, and the Compass has it on each side of 
     (apart, height) = if kind == compass { (0.84, 0.327) } else { (0.44, 0.6) }
     lay(tab, kind, :tails)
     drawn = List.filled_by(value.size, i => {
-      dots_drawn(tab, kind, (F64(i) - F64(value.size - 1) / 2.0) * apart, height)
+      x = (F64(i) - F64(value.size - 1) / 2.0) * apart
+      dots_drawn(tab, coins, face_on_counter(tab, kind), x, height)
     })
 
     upright = drawn.map(dots => digit_in(dots)).join("")
     upside_down = drawn.reversed().map(dots => digit_in(dots.reversed())).join("")
     expect upright == value or upside_down == value
+  }
+}
+
+// The ring round a hole ends at 0.244 of the radius, and the beads begin at 0.613.
+test "a design's tails has its value, and with a hole it's on each side, between ring and beads" {
+  set_time_limit(240s)
+  tab = open_counter()
+  tab.click("Mint")
+  canvas = css("#mint-tails")
+  box = tab.bounding_box(canvas)
+  middle = point(box.width, box.height) / 2
+  for (value, has_hole, shown) in [
+    ("86", false, "86"), ("99", true, "9999"), ("25", true, "2525"),
+  ] {
+    places: List<F64> = if has_hole { [-0.51, -0.35, 0.35, 0.51] } else { [-0.22, 0.22] }
+    height = if has_hole { 0.218 } else { 0.6 }
+    tab.type("Value", value)
+    if tab.is_checked("Hole") != has_hole { tab.click("Hole") }
+    digits = places.map(x => digit_in(dots_drawn(tab, canvas, (middle, middle), x, height)))
+    expect digits.join("") == shown
+    expect (tab.color_at(canvas, middle.x, middle.y).a == 0) == has_hole
   }
 }

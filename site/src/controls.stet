@@ -2,10 +2,10 @@
 import icons { Icon }
 import widgets/shortcuts { Command }
 import ./hand
+import ./minting
 import ./play
 import ./rules/motion { Percent, Throw }
 import ./rules/surface { Surface }
-import ./tray
 
 const button_strength = 60
 const full_strength = 100
@@ -52,12 +52,15 @@ fn run(order: Order) {
 }
 
 fn throw_chosen(throw: Throw, strength: Percent) {
+  kind = minting.next_piece() else return
   place = play.counter.free_place(@slab)
-  play.flick(hand.fresh_luck().flick(tray.chosen, place, throw, strength))
+  play.flick(hand.fresh_luck().flick(kind, place, throw, strength))
 }
 
 pub fn press_key(event: KeyEvent) {
-  if @listener.press(event, commands) is some(order) and not event.repeat { run(order) }
+  // A drop-down counts as a text field, but only one that has a caret gets to keep its letters.
+  key = KeyEvent { ..event, in_text_field: event.selection is not none }
+  if @listener.press(key, commands) is some(order) and not event.repeat { run(order) }
 }
 
 pub view Controls() {

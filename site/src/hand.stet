@@ -1,5 +1,6 @@
 // What each finger is doing on the counter.
 import math { tau }
+import ./minting
 import ./picture/camera { Camera }
 import ./picture/pose { coin_at }
 import ./play
@@ -8,7 +9,6 @@ import ./rules/grip { Grip, Luck }
 import ./rules/motion { Turn }
 import ./rules/plane { point }
 import ./rules/press { Press }
-import ./tray
 
 // The coin that each pointer holds.
 pub var grips = Map<Int, Grip>()
@@ -35,7 +35,8 @@ pub fn press(event: PointerEvent, camera: Camera) {
 
   if @slaps.any(slap => pressed.repeats(slap)) { return }
   if touched is some(coin) { play.pick_up(coin.id) }
-  (kind, place) = (touched?.kind else tray.chosen, pressed.place)
+  kind = touched?.kind else (minting.next_piece() else return)
+  place = pressed.place
   @grips[event.id] = Grip { kind, luck: fresh_luck(), from: place, to: place }
 }
 

@@ -22,19 +22,20 @@ task paint_close_up {
   pen = pen_of(document.element("canvas#close-up"))
   size = start_picture(pen)
 
-  // A low camera shows the gap beneath a coin that's nearly flat.
+  // A low camera shows the gap beneath a coin that's nearly flat. It stands back from one that's
+  // larger than a Moon, whose top would be cut off.
   target = @watched?.place else point(0, 0)
   camera = Camera {
     target,
     origin: size * point(0.5, 0.75),
-    scale: size.y / 60.0,
+    scale: size.y / max(60.0, 2.7 * (@watched?.radius() else 0.0)),
     yaw,
     elevation: 0.5,
   }
 
   countertop.draw_slabs(pen, camera, artwork.slabs)
   if @watched is some(coin) {
-    scene.draw_coins(pen, camera, [coin], artwork.faces, play.pace)
+    scene.draw_coins(pen, camera, [coin], artwork.faces(), play.pace)
   }
 }
 

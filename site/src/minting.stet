@@ -1,9 +1,9 @@
-// The mint, where a visitor designs a coin.
+// The mint, where a visitor designs a coin and tries it.
 import browser
 import icons { Icon }
 import ./picture/mint
 import ./picture/pen { pen_of }
-import ./rules/currency { Edge, Face, Metal, Stock, highest_pitch }
+import ./rules/currency { Edge, Face, Kind, Metal, Stock, highest_pitch }
 import ./rules/draft { Draft }
 import ./tray
 
@@ -22,6 +22,11 @@ pub fn start_again() { @drafted = Draft { design: tray.chosen.design } }
 fn close() {
   @is_open = false
   Window.focus("open-mint")
+}
+
+// What a gesture, a button or a key takes from the tray. A design that's too shrill gives nothing.
+pub fn next_piece() -> Kind? {
+  if @is_open { @drafted.trial() } else { tray.chosen }
 }
 
 live problem = if @drafted.design.is_playable() {

@@ -1,5 +1,8 @@
-import test_tabs { css }
-import ./helpers { complaint, design, open_counter, settings }
+import test_tabs { BrowserTab, css, wait }
+import ./helpers {
+  color_over, complaint, design, has_no_record, listed, open_counter, point_over, press_for,
+  run_time, settings, states_of, tallied,
+}
 
 with test_tabs
 
@@ -52,4 +55,126 @@ test "the mint says when a design is too shrill, and only then" {
   expect settings(tab).ends_with("8,005 Hz") and complaint(tab) == too_shrill
   design(tab, 24, 26, "bronze", "90 ridges")
   expect settings(tab).ends_with("7,994 Hz") and complaint(tab) == ""
+}
+
+fn open_mint() -> BrowserTab {
+  tab = open_counter()
+  for step in ["Clear", "Mint"] { tab.click(step) }
+  tab
+}
+
+test "a trial of the Moon's design runs as a Moon does, counts in the tally and sets no record" {
+  set_time_limit(120s)
+  tab = open_mint()
+  tab.press("s")
+  expect tab.texts(css(".loupe h2")) == ["Trial, spinning on glass"]
+  wait(24s)
+  expect run_time(tab) == "22.9 s" and tallied(tab) == 1 and has_no_record(tab)
+}
+
+test "one setting at a time changes the pitch and the run, and the keys work from each of them" {
+  set_time_limit(240s)
+  (field, choice, pitch, time) = each(
+    ("Metal", "gold", "1,698 Hz", "20.6 s"),
+    ("Diameter", "30", "4,822 Hz", "17.6 s"),
+    ("Edge", "7 sides", "2,241 Hz", "16.8 s"),
+    ("Value", "99", "2,241 Hz", "22.9 s"),
+  )
+  tab = open_mint()
+  if field == "Value" { tab.click("Hole") }
+  tab.type(field, choice)
+  before = settings(tab)
+
+  // Left to the browser, this S would choose silver or the smooth edge.
+  tab.press_in(field, "s")
+  expect settings(tab) == before and before.ends_with(pitch)
+  wait(24s)
+  expect run_time(tab) == time
+}
+
+test "a trial that's out stays as it was thrown, and is the same coin when it's picked up" {
+  set_time_limit(240s)
+  tab = open_mint()
+  tab.press("s")
+  design(tab, 20, 12, "tin", "7 sides")
+
+  // By then its caption has faded too.
+  wait(26s)
+  expect run_time(tab) == "22.9 s"
+
+  // From 40°, a coin of 44 mm makes 5.5 laps a second, and one of 20 mm makes 8.2.
+  [x, y] = spot_on_glass(tab) else panic("a place has two numbers")
+  press_for(tab, x, y, 0ms)
+  expect listed(tab) == ["Trial, settling on glass"]
+  expect tab.texts(css(".loupe dd"))[0] == "5.5 laps/s"
+
+  for step in ["Clear", "Wood"] { tab.click(step) }
+  tab.press("s")
+  var states = List<Text>()
+  for _ in 0..16 {
+    for state in states_of(tab) {
+      if states.last() != state { states.push(state) }
+    }
+
+    wait(200ms)
+  }
+
+  expect states == ["spinning", "settling", "flat"] and run_time(tab) == "2.7 s"
+}
+
+// A place that's covered by the one coin on the glass, which has wandered a little as it spun.
+fn spot_on_glass(tab: BrowserTab) -> List<F64> {
+  places = [-20.0, 0.0, 20.0].flat_map(x => [-20.0, 0.0, 20.0].map(y => [x, y]))
+  places.first_where(place => color_over(tab, place[0], place[1]).a == 255) else panic("no coin")
+}
+
+test "a trial under a finger stays as it was taken, even once the mint is closed" {
+  tab = open_mint()
+  tab.type("Diameter", "30")
+  point_over(tab, 0, 0)
+  tab.pointer_down()
+  tab.press_in("Diameter", "end")
+  tab.press_in("Close the mint", "enter")
+  tab.pointer_up()
+  expect listed(tab) == ["Trial, settling on glass"]
+  expect tab.texts(css(".loupe dd"))[0] == "6.7 laps/s"
+  tab.press("s")
+  expect listed(tab)[1..] == ["Moon, spinning on glass"]
+}
+
+test "each gesture, button and key throws a trial, unless it's too shrill" {
+  set_time_limit(120s)
+  tab = open_mint()
+  for (gauge, metal, thrown) in [(34, "silver", 0), (26, "bronze", 12)] {
+    design(tab, 24, gauge, metal, "90 ridges")
+    for (x, time) in [(-130.0, 0ms), (130.0, 400ms)] { press_for(tab, x, 60, time) }
+    point_over(tab, 100, -60)
+    tab.pointer_down()
+    point_over(tab, 140, -60)
+    tab.pointer_up()
+    for button in ["Spin", "Roll", "Drop"] { tab.click(button) }
+    for key in ["s", "r", "d", "shift+s", "shift+r", "shift+d"] { tab.press(key) }
+    expect listed(tab).count(coin => coin.starts_with("Trial, ")) == thrown
+    expect (listed(tab) == ["The counter is empty"]) == (complaint(tab) == too_shrill)
+  }
+
+  tab.press("s")
+  expect tab.is_visible("The counter is full of moving coins. Slap one, or let one settle.")
+}
+
+test "a flat coin can be picked up while the design is too shrill, and is still itself" {
+  tab = open_counter()
+  tab.click("Mint")
+  design(tab, 24, 34, "silver", "90 ridges")
+  press_for(tab, 106, 8, 0ms)
+  expect listed(tab)[2..] == ["Sol, settling on stone"]
+}
+
+test "typing a name throws, clears and mutes nothing" {
+  tab = open_counter()
+  tab.click("Mint")
+  before = listed(tab)
+  tab.type("Name", " Écu d'or szmx")
+  expect tab.value("Name") == " Écu d'or szmx" and listed(tab) == before
+  expect tab.is_checked("Sound") and not tab.is_checked("Slow motion")
 }

@@ -1,5 +1,5 @@
 import test_tabs { BrowserTab, css, wait }
-import ./helpers { coins, color_over, open_counter, press_for }
+import ./helpers { coins, color_over, design, open_counter, press_for }
 import ./rules/plane { Point, point, radians, toward }
 import ./sound/cue { Whir }
 import ./rules/samples { moon }
@@ -36,6 +36,20 @@ test "the whir is at the spark that's drawn, and ends with a slap" {
   expect last_cue().whirs.is_empty()
   heard = Speaker.play.calls.flat_map(call => call.args.cue.strikes.map(strike => strike.cause))
   expect heard == [:flicked, :slapped]
+}
+
+test "a trial that's out sounds and looks as it did, whatever is done in the mint" {
+  tab = open_counter()
+  for step in ["Clear", "Mint"] { tab.click(step) }
+  press_for(tab, 110, -50, 0ms)
+  design(tab, 20, 12, "copper", "7 sides")
+  wait(200ms)
+  expect last_cue().whirs.map(whir => whir.source.kind.design) == [moon.design]
+
+  // It's still gray, and still reaches 18 mm from its center.
+  tab.press("x")
+  rim = color_over(tab, 128, -52)
+  expect rim.a == 255 and rim.r <= rim.b
 }
 
 // Where a coin is drawn, worked out without the page's cameras. `center` is the pixel beneath it,

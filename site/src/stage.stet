@@ -29,17 +29,18 @@ task paint_coins {
   fitted = @camera else return
   pen = pen_of(document.element("canvas#coins"))
   _ = start_picture(pen)
+  faces = artwork.faces()
   play.marks.draw_tracks(pen, fitted)
   scene.draw_coins(
     pen,
     fitted,
     play.counter.coins,
-    artwork.faces,
+    faces,
     play.pace,
     rail: countertop.rail_height,
   )
   play.marks.draw_ripples(pen, fitted, play.counter.coins)
-  for _, grip in hand.grips { aim.draw(pen, fitted, grip.flick(), artwork.faces) }
+  for _, grip in hand.grips { aim.draw(pen, fitted, grip.flick(), faces) }
 }
 
 pub view Stage() {

@@ -44,7 +44,7 @@ view Compartments() {
             aria-hidden="true"
             style.width="{kind.design.diameter * 2}%"
             on.mount={pen_of(element)
-              .draw_image(artwork.faces.picture(kind, :heads), 0, 0, 200, 200)}
+              .draw_image(artwork.faces().picture(kind, :heads), 0, 0, 200, 200)}
           ></canvas>
         </span>
         <strong>{kind.label}</strong>

@@ -2,7 +2,7 @@
 import browser
 import math { tau }
 import unicode
-import ../rules/currency { Design, Face, Kind, first_six }
+import ../rules/currency { Design, Face, Kind }
 import ../rules/draft { Draft }
 import ../rules/plane { point }
 import ./dies { Luster, luster }
@@ -22,12 +22,18 @@ data Lettering { words: Text, step: F64 }
 
 pub type Faces { pictures: Map<Kind, List<HTMLCanvasElement>> }
 
-pub fn Faces.new() -> Faces {
-  Faces { pictures: Map.of(first_six, kind => (kind, both_faces(kind))) }
+pub fn Faces.new() -> Faces { Faces { pictures: Map() } }
+
+// Strikes the faces of any of these that it lacks, and lets go of all others.
+pub fn Faces.keep(edit self, kinds: [Kind]) {
+  @pictures.retain((kind, _) => kinds.has(kind))
+  for kind in kinds {
+    if not @pictures.has(kind) { @pictures[kind] = both_faces(kind) }
+  }
 }
 
 pub fn Faces.picture(self, kind: Kind, face: Face) -> HTMLCanvasElement {
-  @pictures[kind][Int(face)]
+  if @pictures.get(kind) is some(both) { both[Int(face)] } else { both_faces(kind)[Int(face)] }
 }
 
 fn both_faces(kind: Kind) -> List<HTMLCanvasElement> {
@@ -105,8 +111,8 @@ fn fill_tails(pen: Pen, design: Design) {
   fill_lettering(pen, Lettering { words: "FREE PORT OF WHIRL", step: motto_step })
   if design.has_hole and design.value >= 10 {
     // Two digits have to fit between the ring round the hole and the beads.
-    pen.font = "bold 34px 'Times New Roman', serif"
-    for x in [-43, 43] { pen.fill_text("{design.value}", x, 11.5, 34) }
+    pen.font = "bold 32px 'Times New Roman', serif"
+    for x in [-43, 43] { pen.fill_text("{design.value}", x, 10.7, 32) }
   } else if design.has_hole {
     pen.font = "bold 48px 'Times New Roman', serif"
     for x in [-42, 42] { pen.fill_text("{design.value}", x, 16) }
