@@ -76,6 +76,43 @@ main > header {
   .beside { grid-template-columns: minmax(0, 1fr); }
 }
 
-/* The mint opens beside the counter, and the close-up moves down to make room. */
-.minting { grid-template-rows: auto 1fr; }
-.minting .bench { grid-row: span 2; }
+/* While the mint is open, it fits in the window together with the counter and the buttons. The
+   counter gives way as far as it must, by --kept-free. In a wide window the mint is beside them. */
+.minting { --kept-free: 7.5rem; grid-template-rows: auto 1fr; gap: 0.6rem 1.25rem; align-items: start; }
+.minting .bench { grid-row: span 2; display: grid; grid-template-columns: minmax(0, 1fr); }
+.minting .stage { width: 100%; }
+.minting .controls { margin-block: 0.3rem 0.6rem; }
+.minting .drawer { order: 1; }
+
+@media (max-width: 960px) {
+  .minting { grid-template-columns: minmax(0, 1fr) 19rem; column-gap: 0.5rem; }
+  .minting .bench { grid-row: auto; }
+  .minting .loupe { order: 2; grid-column: 1 / -1; }
+  .minting .hints { display: none; }
+}
+
+/* In a tall one it's beneath them. */
+@media (max-width: 960px) and (orientation: portrait) {
+  .minting { --kept-free: min(26rem, 70svh); grid-template-columns: minmax(0, 1fr); gap: 0.3rem; }
+  .minting .bench { display: contents; }
+  .minting .controls { margin: 0; }
+  .minting .mint, .minting .drawer { grid-column: 1 / -1; }
+}
+
+/* On a phone the counter stays turned, and the buttons move to its side. */
+@media (max-width: 600px) and (orientation: portrait) {
+  .minting {
+    --kept-free: min(19rem, 62svh);
+    grid-template-columns: min(100% - 9rem, (100svh - var(--kept-free)) * 184 / 276) minmax(0, 1fr);
+  }
+
+  .minting .controls { align-self: center; }
+}
+
+@media (max-width: 600px) {
+  .minting .controls { --gap: 0.3rem; }
+  .minting .controls .row { --gap: 0.3rem; justify-content: center; }
+  .minting .controls button { padding-inline: 0.4rem; font-size: 0.8rem; }
+  .minting .segmented button { padding-inline: 0.3rem; }
+  .minting .controls .muted { display: none; }
+}

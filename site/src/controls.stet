@@ -64,7 +64,7 @@ pub fn press_key(event: KeyEvent) {
 }
 
 pub view Controls() {
-  <div class="row controls">
+  <div id="controls" class="row controls">
     <div class="row">
       <button class="primary" on.click={run(:throw(:spin))}>
         <Icon name={icons.tornado}/>"Spin"

@@ -76,7 +76,9 @@ pub fn complaint(tab: BrowserTab) -> Text { tab.texts(css(".mint [role=alert]"))
 // The rows of the ledger, without its heading.
 pub fn ledger_rows(tab: BrowserTab) -> List<Text> { tab.texts(css(".book tr"))[1..] }
 
-pub fn has_no_record(tab: BrowserTab) -> Bool { ledger_rows(tab).all(row => row.ends_with(" – – –")) }
+pub fn has_no_record(tab: BrowserTab) -> Bool {
+  ledger_rows(tab).all(row => row.ends_with(" – – –"))
+}
 
 // How long the coin in the close-up has run.
 pub fn run_time(tab: BrowserTab) -> Text { tab.texts(css(".loupe dd"))[4] }

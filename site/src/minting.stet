@@ -14,6 +14,7 @@ pub fn open() {
   start_again()
   @is_open = true
   Window.focus("mint")
+  for id in ["mint", "controls", "coins"] { Window.scroll_into_view(id) }
 }
 
 // Takes up the chosen coin's design, with no name.

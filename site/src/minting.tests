@@ -1,6 +1,6 @@
-import test_tabs { BrowserTab, css, wait }
+import test_tabs { BrowserTab, css, open_blank_tab, wait }
 import ./helpers {
-  color_over, complaint, design, has_no_record, listed, open_counter, point_over, press_for,
+  coins, color_over, complaint, design, has_no_record, listed, open_counter, point_over, press_for,
   run_time, settings, states_of, tallied,
 }
 
@@ -177,4 +177,31 @@ test "typing a name throws, clears and mutes nothing" {
   tab.type("Name", " Écu d'or szmx")
   expect tab.value("Name") == " Écu d'or szmx" and listed(tab) == before
   expect tab.is_checked("Sound") and not tab.is_checked("Slow motion")
+}
+
+test "the counter, the buttons and all of the mint are in sight at once, even on a phone" {
+  set_time_limit(240s)
+  tab = open_blank_tab()
+  tab.add_touch_screen()
+  tab.set_reduced_motion(true)
+  tab.visit("/")
+  tab.set_frame_rate(5)
+  for (width, height) in [(320, 530), (390, 664), (568, 320), (844, 340), (768, 950), (1280, 620)] {
+    tab.resize(width, height)
+    tab.tap("Mint")
+
+    // It's at its tallest when it has something to complain of.
+    tab.type("Diameter", "20")
+    boxes =
+      [coins, css(".mint"), css(".controls"), css(".segmented")].map(part => tab.bounding_box(part))
+    for box in boxes {
+      expect box.x > -1.0 and box.x + box.width < F64(width + 1)
+      expect box.y > -1.0 and box.y + box.height < F64(height + 1)
+    }
+
+    expect max(boxes[0].width, boxes[0].height) > 220.0
+    expect (boxes[0].height > boxes[0].width) == (width < 500)
+    expect not tab.overflows_horizontally(css("html"))
+    tab.tap("Close the mint")
+  }
 }

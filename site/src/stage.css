@@ -4,7 +4,7 @@
   --shape: 332 / 160;
   position: relative;
   aspect-ratio: var(--shape);
-  max-width: calc((100svh - 3.5rem) * var(--shape));
+  max-width: calc((100svh - var(--kept-free, 3.5rem)) * var(--shape));
   margin-inline: auto;
 }
 

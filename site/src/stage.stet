@@ -31,14 +31,7 @@ task paint_coins {
   _ = start_picture(pen)
   faces = artwork.faces()
   play.marks.draw_tracks(pen, fitted)
-  scene.draw_coins(
-    pen,
-    fitted,
-    play.counter.coins,
-    faces,
-    play.pace,
-    rail: countertop.rail_height,
-  )
+  scene.draw_coins(pen, fitted, play.counter.coins, faces, play.pace, rail: countertop.rail_height)
   play.marks.draw_ripples(pen, fitted, play.counter.coins)
   for _, grip in hand.grips { aim.draw(pen, fitted, grip.flick(), faces) }
 }
