@@ -1,4 +1,5 @@
 // The invented coins, and what they're made of.
+import json { Json }
 import ./motion { Radius }
 
 // `sound_speed` is in meters a second, and `ring` is the seconds that a struck coin takes to fade.
@@ -53,6 +54,8 @@ pub data Design {
   value: Value,
 }
 
+pub Design is Json
+
 // These two are in millimeters.
 pub fn Design.radius(self) -> Radius { @diameter / 2 }
 pub fn Design.thickness(self) -> F64 { F64(@gauge) / 10.0 }
@@ -72,8 +75,11 @@ pub fn Design.hertz(self) -> Int { @pitch().round().to_int_clamped() }
 
 pub fn Design.is_playable(self) -> Bool { @pitch() <= F64(highest_pitch) }
 
+// A random text that a visitor's own coin gets as it's struck.
+pub type Serial = Text
+
 // Which coin a piece is of. Two coins may share a name and a design, but never this.
-pub type Origin = stock(Stock) | trial
+pub type Origin = stock(Stock) | trial | own(Serial)
 
 // All that there is to know of a piece. Each has its own copy, so nothing changes one that's out.
 pub data Kind { origin: Origin, label: Text, motto: Text, design: Design }

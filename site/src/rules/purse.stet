@@ -1,0 +1,145 @@
+// The coins that the visitor has struck. Each holds its own records, so they go when it does.
+import json { Json }
+import unicode
+import ./counter { Event }
+import ./currency { Design, Kind, Serial, Stock }
+import ./draft { Draft, longest_name, trial_label }
+import ./surface { Surface }
+
+pub const capacity = 6
+
+// `records` has its longest run on each slab, in milliseconds.
+pub data OwnCoin { serial: Serial, name: Text, design: Design, records: Map<Surface, Int> = Map() }
+pub OwnCoin is Json
+
+pub type Refusal = too_shrill | tray_full | no_name | long_name | trial_name | taken_name
+
+pub type Purse { pub readonly coins: List<OwnCoin> = [] }
+  claim @coins.size <= 6
+  claim every coin in @coins { coin.design.is_playable() and is_good_name(coin.name) }
+  // allow(slow-guard): there are six at most.
+  claim every later, coin in @coins {
+    every earlier in 0..later {
+      @coins[earlier].serial != coin.serial and not is_same_name(@coins[earlier].name, coin.name)
+    }
+  }
+
+pub Purse is Json
+
+fn is_same_name(one: Str, other: Str) -> Bool { unicode.name_key(one) == unicode.name_key(other) }
+
+spec fn is_good_name(name: Str) -> Bool {
+  1 <= unicode.grapheme_count(name) <= 12
+    and not is_same_name(name, "Trial")
+    and every stock in Stock.all { not is_same_name(name, stock.label) }
+}
+
+pub fn Purse.new() -> Purse { Purse {} }
+
+pub fn Purse.has(self, serial: Str) -> Bool {
+  claim result == any coin in @coins { coin.serial == serial }
+
+  @coins.any(coin => coin.serial == serial)
+}
+
+pub fn Purse.kinds(self) -> List<Kind> {
+  claim result.size == @coins.size
+  claim every i, coin in @coins {
+    kind = result[i]
+    kind.origin == :own(coin.serial) and kind.label == coin.name and kind.design == coin.design
+  }
+
+  @coins.map(coin => {
+    motto = Draft { name: coin.name, design: coin.design }.motto()
+    Kind { origin: :own(coin.serial), label: coin.name, motto, design: coin.design }
+  })
+}
+
+pub fn Purse.strike(edit self, serial: Serial, drafted: Draft) fails Refusal {
+  require not @has(serial)
+
+  spec name = unicode.trim(drafted.name)
+  claim succeeds
+    == (drafted.design.is_playable()
+      and old @coins.size < 6
+      and is_good_name(name)
+      and every coin in old @coins { not is_same_name(coin.name, name) })
+
+  claim if fails { identical(self, old self) }
+
+  // It goes at the end, as it was designed and with no records, and the others stay as they are.
+  claim if succeeds {
+    @coins.size == old @coins.size + 1
+      and identical(@coins[..@coins.size - 1], old @coins)
+      and @coins.last() is some(coin)
+      and coin.serial == serial
+      and coin.name == name
+      and coin.design == drafted.design
+      and coin.records.is_empty()
+  }
+
+  @admit(OwnCoin { serial, name: unicode.trim(drafted.name), design: drafted.design })
+}
+
+fn Purse.admit(edit self, take coin: OwnCoin) fails Refusal {
+  require not @has(coin.serial)
+
+  if @refusal(coin.name, coin.design) is some(why) { fail why }
+  @coins.push(coin)
+}
+
+// Why this couldn't be struck, if it couldn't.
+pub fn Purse.refusal_of(self, drafted: Draft) -> Refusal? {
+  @refusal(unicode.trim(drafted.name), drafted.design)
+}
+
+fn Purse.refusal(self, name: Str, design: Design) -> Refusal? {
+  length = unicode.grapheme_count(name)
+  if not design.is_playable() { return :too_shrill }
+  if @coins.size == capacity { return :tray_full }
+  if length < 1 { return :no_name }
+  if length > longest_name { return :long_name }
+  if is_same_name(name, trial_label) { return :trial_name }
+  if Stock.all.any(stock => is_same_name(name, stock.label)) { return :taken_name }
+  if @coins.any(coin => is_same_name(coin.name, name)) { :taken_name } else { none }
+}
+
+// Only a piece of that very coin sets its record, so one of a melted coin sets none.
+pub fn Purse.enter(edit self, event: Event) {
+  claim @coins.size == old @coins.size
+  claim every i, was in old @coins {
+    now = @coins[i]
+    (now.serial, now.name, now.design) == (was.serial, was.name, was.design)
+      and every surface: Surface {
+        record = was.records.get(surface)
+        if event.cause == :came_to_rest
+            and event.coin.kind.origin == :own(was.serial)
+            and event.coin.surface() == surface {
+          now.records.get(surface) == max(record else event.coin.age, event.coin.age)
+        } else {
+          now.records.get(surface) == record
+        }
+      }
+  }
+
+  if event.cause != :came_to_rest { return }
+  piece = event.coin
+  i = @coins.find_where(coin => piece.kind.origin == :own(coin.serial)) else return
+  longest = @coins[i].records.get(piece.surface()) else piece.age
+  @coins[i].records[piece.surface()] = max(longest, piece.age)
+}
+
+data SavedCoins { coins: List<json.RawJson> }
+SavedCoins is Json
+
+// Reads the coins one at a time, and leaves out any that couldn't have been struck.
+pub fn read_purse(text: Str) -> Purse? {
+  var purse = Purse()
+  for saved in (try json.try_decode<SavedCoins>(text)).coins {
+    coin = json.try_decode<OwnCoin>(saved.text()) else continue
+    if purse.has(coin.serial) { continue }
+    purse.admit(OwnCoin { ..coin, name: unicode.trim(coin.name) }) catch _ { continue }
+  }
+
+  purse
+}

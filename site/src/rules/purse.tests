@@ -1,0 +1,112 @@
+import ./coin { Coin, Flick }
+import ./counter { Cause }
+import ./samples { design_of, moon }
+
+fn named(name: Str) -> Draft { Draft { name, design: moon.design } }
+
+// Each coin's serial is its position.
+fn purse_of(names: [Str]) -> Purse {
+  var purse = Purse()
+  for i, name in names { purse.strike("{i}", named(name)) }
+  purse
+}
+
+fn names_in(purse: Purse) -> List<Text> { purse.coins.map(coin => coin.name) }
+
+test "a name is refused if it's blank, too long or taken, in any case or spelling of its accents" {
+  (name, refusal) = each(
+    ("", Refusal.no_name),
+    (" \u{a0}\t", Refusal.no_name),
+    ("Thirteen long", Refusal.long_name),
+    ("TRIAL", Refusal.trial_name),
+    (" moon", Refusal.taken_name),
+    ("MINNOW", Refusal.taken_name),
+    ("écu", Refusal.taken_name),
+    ("E\u{301}CU ", Refusal.taken_name),
+  )
+  var purse = purse_of(["Écu"])
+  expect purse.strike("new", named(name)) fails why and why == refusal
+  expect names_in(purse) == ["Écu"]
+}
+
+test "a name's characters are counted as they're seen, without the spaces at its ends" {
+  name = each("A", "Ecu", "Twelve chars", "É".repeat(12), "e\u{301}".repeat(12), "🇫🇷".repeat(12))
+  expect names_in(purse_of(["Écu", "  {name} "])) == ["Écu", name]
+}
+
+test "a seventh coin is refused, and so is one that's too shrill" {
+  var full = purse_of(["A", "B", "C", "D", "E", "F"]), empty = Purse()
+  expect full.strike("new", named("G")) fails Refusal.tray_full
+  shrill = Draft { name: "G", design: design_of(24, 34, :silver, :milled) }
+  expect empty.strike("new", shrill) fails Refusal.too_shrill
+}
+
+expect purse_of([" Écu d'or "]).kinds()
+  == [Kind { origin: :own("0"), label: "Écu d'or", motto: "ÉCU D'OR", design: moon.design }]
+
+fn ending(cause: Cause, kind: Kind, surface: Surface, age: Int) -> Event {
+  var coin = Coin(0, Flick { kind, place: surface.center(), throw: :drop, strength: 0 })
+  for _ in 0..age { coin.tick() }
+  Event { cause, coin }
+}
+
+fn records_in(purse: Purse) -> List<List<Int>> {
+  purse.coins.map(coin => Surface.all.map(surface => coin.records.get(surface) else 0))
+}
+
+test "a coin keeps its longest run on each slab, and gets none from a slap or a lookalike" {
+  var purse = purse_of(["A", "B"])
+  second = copy purse.kinds()[1]
+  for age in [300, 500, 400] { purse.enter(ending(:came_to_rest, second, :wood, age)) }
+  purse.enter(ending(:came_to_rest, second, :stone, 200))
+  purse.enter(ending(:slapped, second, :glass, 900))
+  for origin in [currency.Origin.trial, moon.origin, :own("melted")] {
+    purse.enter(ending(:came_to_rest, Kind { ..second, origin }, :wood, 900))
+  }
+
+  expect records_in(purse) == [[0, 0, 0], [500, 0, 200]]
+  expect read_purse(json.encode(purse)) == purse
+}
+
+fn saved(serial: Str, name: Str) -> Text {
+  `{"serial": "SERIAL", "name": "NAME", "records": [["glass", 900]], "design": {"diameter": 44, `
+      .replace("SERIAL", serial)
+      .replace("NAME", name)
+    + `"gauge": 32, "metal": "silver", "edge": "milled", "emblem": "moon", "has_hole": false, `
+    + `"value": 50}}`
+}
+
+fn read_all(coins: [Text]) -> Purse {
+  read_purse("\{\"coins\": [{coins.join(", ")}]}") else panic("it's a list of coins")
+}
+
+test "a saved coin that breaks a limit is left out, and the others keep their records" {
+  (sound, broken) = each(
+    ("44", "52"),
+    ("44", "43"),
+    ("44", "20"),
+    ("32", "42"),
+    ("32", "3.2"),
+    ("50", "0"),
+    ("50", "100"),
+    ("silver", "lead"),
+    ("milled", "wavy"),
+    ("moon", "cat"),
+    ("false", "0"),
+    ("Bad", " "),
+    ("Bad", "Thirteen long"),
+    ("Bad", "trial"),
+    ("Bad", "Sol"),
+    ("Bad", "DUCAT"),
+    ("two", "one"),
+  )
+  coins = [saved("one", "Ducat"), saved("two", "Bad"), "null", saved("three", "Groat")]
+  expect names_in(read_all(coins)) == ["Ducat", "Bad", "Groat"]
+  purse = read_all([coins[0], coins[1].replace(sound, broken), coins[3]])
+  expect names_in(purse) == ["Ducat", "Groat"] and records_in(purse) == [[0, 900, 0], [0, 900, 0]]
+}
+
+expect names_in(read_all(List.filled_by(8, i => saved("{i}", "{i}"))))
+  == ["0", "1", "2", "3", "4", "5"]
+
+expect read_purse("[") is none
