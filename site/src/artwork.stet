@@ -3,8 +3,8 @@ import ./hand
 import ./picture/countertop { Slab, cut_slab }
 import ./picture/mint { Faces }
 import ./play
-import ./rules/currency { first_six }
 import ./rules/surface { Surface }
+import ./tray
 
 pub var slabs: List<Slab> = Surface.all.map(surface => cut_slab(surface))
 var struck = Faces()
@@ -12,6 +12,6 @@ var struck = Faces()
 // There's no end to the designs, so this keeps the faces of just the coins that are in sight.
 pub fn faces() -> Faces {
   out = play.counter.coins.map(coin => coin.kind) + hand.grips.map((_, grip) => grip.kind)
-  @struck.keep(first_six + out)
+  @struck.keep(tray.kinds + out)
   @struck
 }

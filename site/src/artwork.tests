@@ -1,9 +1,10 @@
 // These tests tell which face is drawn by comparing it with the tray, where every coin shows heads.
 // They read a value by comparing it with the ten digits.
 import test_tabs { BrowserTab, TestColor, css }
-import ./helpers { coins, listed, open_counter, pixel_of, point_over }
+import ./helpers { coins, design, listed, open_counter, pixel_of, point_over, strike_as }
 import ./rules/currency { Face, Kind, first_six }
 import ./rules/plane { Point, point, toward }
+import ./rules/samples { grandest }
 import ./rules/samples { compass }
 
 with test_tabs
@@ -126,6 +127,41 @@ test "the mint shows the emblem and the metal that are set, and another picture 
       gaps = tray.map(coin => (tint(coin) - tint(drawn)).length())
       expect gaps.min() == gaps[other]
     }
+  }
+}
+
+// The colors along the band where the lettering is, on a face that fills its canvas.
+fn lettering_of(tab: BrowserTab, canvas: Str) -> List<TestColor> {
+  box = tab.bounding_box(canvas)
+  middle = point(box.width, box.height) / 2
+  List.filled_by(120, i => {
+    at = middle + toward(-2.8 + 0.02 * F64(i)) * middle * 0.76
+    tab.color_at(canvas, at.x, at.y)
+  })
+}
+
+test "a struck coin has its name round its heads, and is drawn with the face it's said to show" {
+  set_time_limit(240s)
+  tab = open_counter()
+  tab.resize(1280, 800, pixel_ratio: 2.0)
+  tab.click("Mint")
+  design(tab, 50, 40, "gold", "smooth edge")
+  previews = ["ÉCU D'OR", "ROD UCÉ", ""].map(name => {
+    tab.type("Name", name)
+    lettering_of(tab, css("#mint-heads"))
+  })
+
+  strike_as(tab, " Écu d'or ")
+  in_the_tray = lettering_of(tab, css(".tray .chosen canvas"))
+  expect previews.map(preview => likeness(in_the_tray, preview) > 0.7) == [true, false, false]
+
+  kind = Kind { ..grandest, label: "Écu d'or" }
+  heads = in_tray(tab, 6)
+  for face in Face.all {
+    lay(tab, kind, face)
+    drawn = on_counter(tab, kind)
+    like_heads = max(likeness(drawn, heads), likeness(drawn.reversed(), heads))
+    expect (like_heads > 0.6) == (face == :heads) and tint(drawn).y < -40.0
   }
 }
 

@@ -6,34 +6,37 @@ import ./rules/counter { Event }
 import ./rules/currency { Stock }
 import ./rules/ledger { Ledger }
 import ./rules/surface { Surface }
+import ./tray
 import ./words
 
 live saved = storage.slot("ledger", Ledger {})
 
-pub fn enter(event: Event) { @saved.change(it => it.enter(event)) }
+pub fn enter(event: Event) {
+  @saved.change(it => it.enter(event))
+  if event.coin.kind.origin is :own(_) { tray.enter(event) }
+}
 
 pub data Row { coin: Text, wood: Text, glass: Text, stone: Text }
 pub Row is fields.Fields
 
-fn row_of(ledger: Ledger, kind: Stock) -> Row {
+fn row_of(coin: Str, longest: fn(Surface) -> Int?) -> Row {
   Row {
-    coin: kind.label,
-    wood: time_of(ledger, kind, :wood),
-    glass: time_of(ledger, kind, :glass),
-    stone: time_of(ledger, kind, :stone),
+    coin,
+    wood: time_of(longest(:wood)),
+    glass: time_of(longest(:glass)),
+    stone: time_of(longest(:stone)),
   }
 }
 
-fn time_of(ledger: Ledger, kind: Stock, surface: Surface) -> Text {
-  ledger.longest(kind, surface).map(words.seconds) else "–"
-}
+fn time_of(record: Int?) -> Text { record.map(words.seconds) else "–" }
 
 pub view Book() {
   live columns = [data_table.column("coin", "Coin", sortable: false)] + Surface.all.map(surface => {
     data_table.column(surface.name, surface.label, sortable: false, numeric: true)
   })
 
-  live rows = Stock.all.map(kind => row_of(@saved.value, kind))
+  live rows = Stock.all.map(stock => row_of(stock.label, slab => @saved.value.longest(stock, slab)))
+    + tray.purse.coins.map(coin => row_of(coin.name, slab => coin.records.get(slab)))
   live table = data_table.table(@rows, row => row.coin, @columns)
 
   <section class="book">

@@ -82,3 +82,13 @@ pub fn has_no_record(tab: BrowserTab) -> Bool {
 
 // How long the coin in the close-up has run.
 pub fn run_time(tab: BrowserTab) -> Text { tab.texts(css(".loupe dd"))[4] }
+
+pub fn tray_names(tab: BrowserTab) -> List<Text> { tab.texts(css(".tray strong")) }
+pub fn chosen_name(tab: BrowserTab) -> Text { tab.texts(css(".tray .chosen strong")).join(", ") }
+
+// Strikes the mint's design under this name, after opening the mint if it's closed.
+pub fn strike_as(tab: BrowserTab, name: Str) {
+  if tab.is_enabled("Mint") { tab.click("Mint") }
+  tab.type("Name", name)
+  tab.click("Strike")
+}

@@ -11,7 +11,7 @@ canvas { flex: 1 0 11rem; width: 100%; height: 11rem; min-height: 0; max-height:
 .readings { padding: 0.9rem 1rem 0.6rem; }
 .history { margin-block: auto; padding: 0.4rem 0.8rem 0.9rem; }
 .history small { padding-left: 0.2rem; font-size: 0.75rem; color: var(--muted-foreground); }
-h2 { font-size: 1.2rem; white-space: nowrap; }
+h2 { font-size: 1.2rem; overflow-wrap: anywhere; }
 
 ol {
   display: grid;

@@ -1,14 +1,16 @@
-// The mint, where a visitor designs a coin and tries it.
+// The mint, where a visitor designs a coin, tries it and strikes it.
 import browser
 import icons { Icon }
 import ./picture/mint
 import ./picture/pen { pen_of }
 import ./rules/currency { Edge, Face, Kind, Metal, Stock, highest_pitch }
-import ./rules/draft { Draft }
+import ./rules/draft { Draft, longest_name, trial_label }
+import ./rules/purse { Refusal }
 import ./tray
 
 pub var is_open = false
 var drafted = Draft { design: Stock.moon.kind().design }
+var was_refused = false
 
 pub fn open() {
   start_again()
@@ -18,7 +20,10 @@ pub fn open() {
 }
 
 // Takes up the chosen coin's design, with no name.
-pub fn start_again() { @drafted = Draft { design: tray.chosen.design } }
+pub fn start_again() {
+  @drafted = Draft { design: tray.chosen.design }
+  @was_refused = false
+}
 
 fn close() {
   @is_open = false
@@ -30,10 +35,30 @@ pub fn next_piece() -> Kind? {
   if @is_open { @drafted.trial() } else { tray.chosen }
 }
 
-live problem = if @drafted.design.is_playable() {
-  ""
-} else {
-  "It rings above {highest_pitch.with_commas()} Hz, which is too shrill to try or strike."
+fn strike() {
+  tray.strike(@drafted) catch _ {
+    @was_refused = true
+    return
+  }
+
+  close()
+}
+
+// A shrill design is pointed out at once, and anything else only after a strike has been refused.
+live problem = match tray.purse.refusal_of(@drafted) {
+  some(refusal) if refusal == :too_shrill or @was_refused => reason_for(refusal)
+  else => ""
+}
+
+fn reason_for(refusal: Refusal) -> Text {
+  match refusal {
+    :too_shrill => "It rings above {highest_pitch.with_commas()} Hz, which is too shrill to try or strike."
+    :tray_full => "The tray holds six coins of your own. Melt one to make room."
+    :no_name => "Give your coin a name."
+    :long_name => "A name can have {longest_name} characters at most."
+    :trial_name => "“{trial_label}” is what the mint calls a piece that you’re trying."
+    :taken_name => "A coin in the tray already has that name."
+  }
 }
 
 pub view Mint() {
@@ -48,12 +73,13 @@ pub view Mint() {
         <Icon name={icons.x}/>
       </button>
     </header>
-    <form>
+    <form on.submit={strike()}>
       <Sizes/>
       <Choices/>
       <label class="name">
         "Name"<input autocomplete="off" spellcheck="false" value={edit @drafted.name}/>
       </label>
+      <button class="primary">"Strike"</button>
     </form>
     <p class="danger" role="alert">{@problem}</p>
   </section>

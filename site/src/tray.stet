@@ -1,17 +1,38 @@
 // The tray, from which the next coin is chosen.
 import browser
 import icons { Icon }
+import page
+import storage
 import ./artwork
 import ./minting
 import ./picture/pen { pen_of }
-import ./rules/currency { Kind, Stock, first_six }
+import ./rules/counter { Event }
+import ./rules/currency { Kind, Origin, Stock, first_six }
+import ./rules/draft { Draft }
+import ./rules/purse { Purse, read_purse }
 
-pub var chosen = Stock.moon.kind()
+// These aren't saved with the ledger, so that neither can spoil the other.
+live saved = storage.slot("coins", Purse(), from_text: read_purse)
+pub live purse = @saved.value
+pub live kinds = first_six + @purse.kinds()
+
+var choice = Origin.stock(:moon)
+
+// The choice may have gone from the tray, in this tab or another.
+pub live chosen = @kinds.first_where(kind => kind.origin == @choice) else Stock.moon.kind()
 
 fn choose(kind: Kind) {
-  @chosen = kind
+  @choice = kind.origin
   minting.start_again()
 }
+
+pub fn strike(drafted: Draft) {
+  serial = page.uuid()
+  @saved.change(it => it.strike(serial, drafted))
+  @choice = :own(serial)
+}
+
+pub fn enter(event: Event) { @saved.change(it => it.enter(event)) }
 
 pub view Tray() {
   <div class="drawer">
@@ -27,7 +48,7 @@ pub view Tray() {
 view Compartments() {
   <fieldset class="tray">
     <legend class="sr-only">"Choose a coin"</legend>
-    for i, kind in first_six key kind.label {
+    for i, kind in @kinds key kind {
       <label class.chosen={kind == @chosen}>
         <input
           type="radio"
