@@ -1,3 +1,4 @@
+import widgets/dialog
 import widgets/toasts
 import ./book { Book }
 import ./controls { Controls, Keys }
@@ -22,6 +23,7 @@ view Page() {
       <Loupe/>
     </div>
     <div class="beside below"><Book/><Keys/></div>
+    <dialog.ConfirmDialog/>
     <toasts.ToastList/>
   </main>
 }

@@ -3,11 +3,12 @@ import browser
 import icons { Icon }
 import page
 import storage
+import widgets/dialog
 import ./artwork
 import ./minting
 import ./picture/pen { pen_of }
 import ./rules/counter { Event }
-import ./rules/currency { Kind, Origin, Stock, first_six }
+import ./rules/currency { Kind, Origin, Serial, Stock, first_six }
 import ./rules/draft { Draft }
 import ./rules/purse { Purse, read_purse }
 
@@ -18,7 +19,7 @@ pub live kinds = first_six + @purse.kinds()
 
 var choice = Origin.stock(:moon)
 
-// The choice may have gone from the tray, in this tab or another.
+// The choice may have been melted, in this tab or another.
 pub live chosen = @kinds.first_where(kind => kind.origin == @choice) else Stock.moon.kind()
 
 fn choose(kind: Kind) {
@@ -32,6 +33,17 @@ pub fn strike(drafted: Draft) {
   @choice = :own(serial)
 }
 
+// Another tab may melt the coin while this one is asking, so it goes by the serial.
+action melt(name: Text, serial: Serial) {
+  skip if running
+
+  detail = "It leaves the tray for good, and its records leave the ledger."
+  if await dialog.confirm("Melt {name}?", detail: detail, accept: "Melt it", is_destructive: true) {
+    @saved.change(it => it.melt(serial))
+    Window.focus(if minting.is_open { "mint" } else { "open-mint" })
+  }
+}
+
 pub fn enter(event: Event) { @saved.change(it => it.enter(event)) }
 
 pub view Tray() {
@@ -41,6 +53,9 @@ pub view Tray() {
       <button id="open-mint" disabled={minting.is_open} on.click={minting.open()}>
         <Icon name={icons.stamp}/>"Mint"
       </button>
+      if @chosen.origin is :own(serial) {
+        <button on.click={melt(@chosen.label, serial)}><Icon name={icons.flame}/>"Melt"</button>
+      }
     </div>
   </div>
 }

@@ -1,7 +1,7 @@
-import test_tabs { css, open_tab, wait }
+import test_tabs { BrowserTab, css, open_tab, wait }
 import ./helpers {
-  chosen_name, coins, complaint, design, ledger_rows, listed, open_counter, settings, strike_as,
-  tallied, tray_names,
+  chosen_name, coins, complaint, design, has_no_record, ledger_rows, listed, open_counter,
+  point_over, press_for, run_time, settings, strike_as, tallied, tray_names,
 }
 
 with test_tabs
@@ -122,4 +122,123 @@ test "of two tabs that have designed coins of one name, only the first strikes i
   expect tabs.map(tab => tray_names(tab)[6..].join(", ")) == ["Ducat", "Ducat"]
   expect tabs.map(tab => chosen_name(tab)) == ["Ducat", "Moon"]
   expect complaint(tabs[1]) == "A coin in the tray already has that name."
+}
+
+fn melt_chosen(tab: BrowserTab) {
+  for step in ["Melt", "Melt it"] { tab.click(step) }
+}
+
+test "only a coin of one's own can be melted, after one question, and just its records go" {
+  set_time_limit(240s)
+  tab = open_counter()
+  expect not tab.is_visible("Melt")
+  tab.click("Clear")
+  for (name, x) in [("Ducat", -125.0), ("Groat", 125.0)] {
+    strike_as(tab, name)
+    press_for(tab, x, 55, 0ms)
+  }
+
+  wait(10s)
+  rows = ledger_rows(tab)
+  expect rows[6] == "Ducat 5.2 s – –"
+    and rows[7].starts_with("Groat – – ")
+    and rows[7].ends_with(" s")
+  for step in ["Ducat", "Melt"] { tab.click(step) }
+  expect tab.is_visible("Melt Ducat?")
+  tab.click("Cancel")
+  expect ledger_rows(tab) == rows and chosen_name(tab) == "Ducat"
+  melt_chosen(tab)
+  expect chosen_name(tab) == "Moon" and tab.is_checked("Moon") and tab.is_focused("Mint")
+  expect not tab.is_visible("Melt")
+  tab.reload()
+  expect ledger_rows(tab) == rows[..6] + rows[7..] and tallied(tab) == 2
+  expect tray_names(tab)[6..] == ["Groat"]
+}
+
+test "a seventh coin is refused but can be tried, and can be struck once another is melted" {
+  set_time_limit(240s)
+  tab = open_counter()
+  for name in ["A", "B", "C", "D", "E", "F"] { strike_as(tab, name) }
+  tab.click("Mint")
+  design(tab, 30, 12, "gold", "7 sides")
+  strike_as(tab, "G")
+  expect complaint(tab) == "The tray holds six coins of your own. Melt one to make room."
+  tab.press("s")
+  expect listed(tab)[3..] == ["Trial, spinning on glass"] and tray_names(tab).size == 12
+  melt_chosen(tab)
+  expect complaint(tab) == ""
+  tab.click("Strike")
+  expect tray_names(tab)[6..] == ["A", "B", "C", "D", "E", "G"]
+  expect tab.texts(css(".tray .chosen")) == ["G 30 mm gold 7 sides"]
+}
+
+test "a melted coin's piece runs on and is tallied, but sets no record for its twin or the Moon" {
+  set_time_limit(240s)
+  tab = open_counter()
+  tab.click("Clear")
+  strike_as(tab, "Twin")
+  tab.press("s")
+  wait(24s)
+  expect ledger_rows(tab)[5..] == ["Moon – – –", "Twin – 22.9 s –"]
+  for key in ["c", "shift+s"] { tab.press(key) }
+  melt_chosen(tab)
+  strike_as(tab, "Twin")
+  expect listed(tab) == ["Twin, spinning on glass"]
+  wait(28s)
+  expect run_time(tab) == "27.0 s" and tallied(tab) == 2
+  expect ledger_rows(tab).size == 7 and has_no_record(tab)
+}
+
+test "a piece that's held as another tab melts its coin keeps its name, however often it's thrown" {
+  set_time_limit(240s)
+  (tab, other) = (open_counter(), open_counter())
+  strike_as(tab, "Ducat")
+  point_over(tab, -125, 55)
+  tab.pointer_down()
+  other.click("Ducat")
+  melt_chosen(other)
+  strike_as(other, "Ducat")
+  tab.pointer_up()
+  for _ in 0..2 {
+    expect listed(tab)[3..] == ["Ducat, settling on wood"]
+    wait(6s)
+    press_for(tab, -125, 55, 0ms)
+  }
+
+  expect tallied(tab) == 2 and has_no_record(tab) and chosen_name(tab) == "Moon"
+}
+
+test "two tabs share their coins, and a ledger from before the mint keeps everything" {
+  set_time_limit(240s)
+  tabs = [open_counter(), open_counter()]
+  tabs[0].store(
+    :local,
+    "ledger",
+    `{"heads":7,"tails":2,"records":[{"kind":"tide","surface":"glass","milliseconds":12500}]}`,
+  )
+  tabs[1].reload()
+  strike_as(tabs[0], "Ducat")
+  wait(1s)
+  strike_as(tabs[1], "Groat")
+  for tab in tabs { expect tray_names(tab)[6..] == ["Ducat", "Groat"] }
+  expect tabs.map(tab => chosen_name(tab)) == ["Ducat", "Groat"]
+  tabs[1].click("Ducat")
+  melt_chosen(tabs[1])
+  for tab in tabs {
+    expect tray_names(tab)[6..] == ["Groat"] and tab.is_checked("Moon")
+    expect tab.texts(css(".tally")) == ["7 heads, 2 tails"]
+    expect ledger_rows(tab)[1] == "Tide – 12.5 s –"
+  }
+}
+
+test "a question that's left open melts no later coin of the same name" {
+  set_time_limit(240s)
+  (tab, other) = (open_counter(), open_counter())
+  strike_as(tab, "Ducat")
+  tab.click("Melt")
+  other.click("Ducat")
+  melt_chosen(other)
+  strike_as(other, "Ducat")
+  tab.click("Melt it")
+  expect tray_names(tab)[6..] == ["Ducat"] and chosen_name(other) == "Ducat"
 }

@@ -104,6 +104,13 @@ fn Purse.refusal(self, name: Str, design: Design) -> Refusal? {
   if @coins.any(coin => is_same_name(coin.name, name)) { :taken_name } else { none }
 }
 
+pub fn Purse.melt(edit self, serial: Str) {
+  claim identical(@coins, old @coins.filter(coin => coin.serial != serial))
+  claim not @has(serial)
+
+  @coins.retain(coin => coin.serial != serial)
+}
+
 // Only a piece of that very coin sets its record, so one of a melted coin sets none.
 pub fn Purse.enter(edit self, event: Event) {
   claim @coins.size == old @coins.size

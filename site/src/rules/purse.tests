@@ -68,6 +68,47 @@ test "a coin keeps its longest run on each slab, and gets none from a slap or a 
   expect read_purse(json.encode(purse)) == purse
 }
 
+type Step = strike(Name) | melt(Name) | throw(Name) | land(u8)
+type Name = Int where 0 <= it < 8
+type Steps = List<Step> where it.size <= 60
+
+// The plain model knows nothing of serials. Melting a coin just disowns its pieces that are out.
+test "it agrees with a plain model, as coins are struck and melted with their pieces still out" (
+  steps: Steps,
+) {
+  var purse = Purse(), out = List<Kind>()
+  var records = Map<Text, Int>(), owners = List<Text?>()
+  for at, step in steps {
+    match step {
+      :strike(name) => {
+        _ = purse.strike("{at}", named("{name}")) catch _ {}
+        if records.size < 6 and not records.has("{name}") { records["{name}"] = 0 }
+      }
+      :melt(name) => {
+        if purse.coins.first_where(coin => coin.name == "{name}")?.serial is some(serial) {
+          purse.melt(serial)
+        }
+
+        records.retain((other, _) => other != "{name}")
+        for edit owner in owners {
+          if owner == "{name}" { owner = none }
+        }
+      }
+      :throw(name) => if purse.kinds().first_where(kind => kind.label == "{name}") is some(kind) {
+        out.push(kind)
+        owners.push("{name}")
+      }
+      :land(age) => if out.pop() is some(kind) {
+        purse.enter(ending(:came_to_rest, kind, :wood, age))
+        if owners.pop() is some(some(owner)) { records[owner] = max(records[owner], age) }
+      }
+    }
+
+    expect names_in(purse) == records.keys()
+    expect records_in(purse).map(slabs => slabs[0]) == records.values()
+  }
+}
+
 fn saved(serial: Str, name: Str) -> Text {
   `{"serial": "SERIAL", "name": "NAME", "records": [["glass", 900]], "design": {"diameter": 44, `
       .replace("SERIAL", serial)
