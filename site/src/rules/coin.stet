@@ -2,7 +2,8 @@
 import math { pi, tau }
 import ./currency { Design, Face, Kind }
 import ./motion {
-  Drag, Motion, Percent, State, Throw, Turn, full_lap, greatest_fall, least_fall, upright,
+  Drag, Motion, Percent, State, Throw, Turn, full_lap, greatest_fall, last_stretch, least_fall,
+  upright,
 }
 import ./plane { Point, angle_of, bearing_of, radians, toward }
 import ./surface { Surface, within_rails }
@@ -126,7 +127,8 @@ fn drag_on(surface: Surface, design: Design) -> Drag {
 // Lets one millisecond pass.
 pub fn Coin.tick(edit self) {
   claim @id == old @id and @kind == old @kind and @top == old @top
-  claim old @motion.tilt - greatest_fall <= @motion.tilt <= max(0, old @motion.tilt - least_fall)
+  claim @motion.tilt <= max(0, old @motion.tilt - least_fall)
+  claim last_stretch(@motion) >= last_stretch(old @motion) - greatest_fall
   claim has_whirled(old self, self) and @swung_at == old @swung_at
 
   if not @is_moving() { return }

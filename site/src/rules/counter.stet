@@ -1,6 +1,6 @@
 // All the coins that are out of the tray, and what happens when they meet each other or a rail.
 import ./coin { Coin, Flick, has_whirled }
-import ./motion { greatest_fall, least_fall }
+import ./motion { greatest_fall, last_stretch, least_fall }
 import ./plane { Point, point }
 import ./surface { Surface, within_rails }
 
@@ -237,7 +237,7 @@ pub fn Counter.advance(edit self, ticks: Size) {
   for done in 0..ticks {
     invariant have_fallen(old @coins, @coins, done * least_fall)
     invariant every i, coin in old @coins {
-      @coins[i].motion.tilt >= coin.motion.tilt - done * greatest_fall
+      last_stretch(@coins[i].motion) >= last_stretch(coin.motion) - done * greatest_fall
     }
 
     invariant have_whirled(old @coins, @coins, done)
@@ -257,7 +257,10 @@ pub fn Counter.advance(edit self, ticks: Size) {
 fn Counter.move_coins(edit self) {
   claim have_fallen(old @coins, @coins, least_fall)
   claim have_whirled(old @coins, @coins, 1)
-  claim every i, coin in old @coins { @coins[i].motion.tilt >= coin.motion.tilt - greatest_fall }
+  claim every i, coin in old @coins {
+    last_stretch(@coins[i].motion) >= last_stretch(coin.motion) - greatest_fall
+  }
+
   claim every i, coin in old @coins { @coins[i].age == coin.age + Int(coin.is_moving()) }
   claim has_one_ending_each(old self, self)
   claim has_true_endings(old self, self, :came_to_rest)

@@ -41,9 +41,10 @@ const last_tilt = degree / 10
 // Every moving coin loses at least this much tilt each millisecond, which is 90° in a minute.
 pub const least_fall = 1500
 
-// No coin meets more drag than this on any slab, and so none loses more tilt in a millisecond.
-pub const greatest_drag = 1700
-pub const greatest_fall = 170_000
+// No design meets more drag than this on any slab, and so none loses more of its last stretch in a
+// millisecond.
+pub const greatest_drag = 3100
+pub const greatest_fall = 55_000
 
 pub type Motion {
   pub readonly tilt: Tilt,
@@ -58,6 +59,10 @@ pub type Motion {
   claim if @tilt == 0 { @speed == 0 and @whirl == 0 } else { @whirl > 0 }
   // The whirl can creep up only as fast as the tilt runs out, so it never overflows.
   claim @whirl + @tilt <= 100_000 * lap_a_second
+
+// How much it has left of its last 15°. The roughest coin falls quickly while it's steep, so it's
+// this stretch that takes the time.
+pub spec fn last_stretch(motion: Motion) -> Int { motion.tilt.clamp(last_tilt, 15 * degree) }
 
 pub fn Motion.state(self) -> State {
   claim (result == :flat) == (@tilt == 0)
@@ -122,7 +127,7 @@ pub fn Motion.tick(edit self, radius: Radius, drag: Drag) {
   // A coin only ever leans lower, and never so slowly that it could go on for good.
   claim @tilt <= max(0, old @tilt - least_fall)
   claim @speed <= old @speed
-  claim if drag <= greatest_drag { @tilt >= old @tilt - greatest_fall }
+  claim if drag <= greatest_drag { last_stretch(self) >= last_stretch(old self) - greatest_fall }
 
   // It never goes back to an earlier state, and never falls flat without settling first.
   claim Int(@state()) >= Int(old @state())
