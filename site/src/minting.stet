@@ -52,7 +52,8 @@ live problem = match tray.purse.refusal_of(@drafted) {
 
 fn reason_for(refusal: Refusal) -> Text {
   match refusal {
-    :too_shrill => "It rings above {highest_pitch.with_commas()} Hz, which is too shrill to try or strike."
+    :too_shrill =>
+      "It rings above {highest_pitch.with_commas()} Hz, which is too shrill to try or strike."
     :tray_full => "The tray holds six coins of your own. Melt one to make room."
     :no_name => "Give your coin a name."
     :long_name => "A name can have {longest_name} characters at most."

@@ -17,14 +17,11 @@ pub type Refusal = too_shrill | tray_full | no_name | long_name | trial_name | t
 pub type Purse { pub readonly coins: List<OwnCoin> = [] }
   claim @coins.size <= 6
   claim every coin in @coins { coin.design.is_playable() and is_good_name(coin.name) }
-  // allow(slow-guard): there are six at most.
   claim every later, coin in @coins {
     every earlier in 0..later {
       @coins[earlier].serial != coin.serial and not is_same_name(@coins[earlier].name, coin.name)
     }
   }
-
-pub Purse is Json
 
 fn is_same_name(one: Str, other: Str) -> Bool { unicode.name_key(one) == unicode.name_key(other) }
 
@@ -136,17 +133,30 @@ pub fn Purse.enter(edit self, event: Event) {
   @coins[i].records[piece.surface()] = max(longest, piece.age)
 }
 
-data SavedCoins { coins: List<json.RawJson> }
-SavedCoins is Json
+pub data Saved { coins: List<OwnCoin> }
+pub Saved is Json
 
-// Reads the coins one at a time, and leaves out any that couldn't have been struck.
-pub fn read_purse(text: Str) -> Purse? {
+pub Purse is StandIn {
+  fn stand_in(self) -> Saved { Saved { coins: @coins } }
+  fn from_stand_in(take saved: Saved) -> Purse? { purse_with(saved.coins) }
+}
+
+// Leaves out any coin that couldn't have been struck.
+fn purse_with(coins: [OwnCoin]) -> Purse {
   var purse = Purse()
-  for saved in (try json.try_decode<SavedCoins>(text)).coins {
-    coin = json.try_decode<OwnCoin>(saved.text()) else continue
+  for coin in coins {
     if purse.has(coin.serial) { continue }
     purse.admit(OwnCoin { ..coin, name: unicode.trim(coin.name) }) catch _ { continue }
   }
 
   purse
+}
+
+data Unread { coins: List<json.RawJson> }
+Unread is Json
+
+// Reads the coins one at a time, so that one which can't be read doesn't spoil the others.
+pub fn read_purse(text: Str) -> Purse? {
+  unread = try json.try_decode<Unread>(text)
+  purse_with(unread.coins.filter_map(coin => json.try_decode<OwnCoin>(coin.text())))
 }
