@@ -29,7 +29,7 @@ label.emblem { grid-column: span 13; margin-right: 0; }
 .hole { grid-column: span 5; justify-items: center; }
 .hole input { width: 1.3rem; height: 1.3rem; margin: 0.4rem 0; }
 .name { grid-column: span 17; }
-form button { grid-column: span 10; height: 2.1rem; min-height: 0; padding: 0; }
+form button { grid-column: span 10; place-self: end stretch; width: 100%; height: 2.1rem; min-height: 0; padding: 0; }
 
 p { margin: 0.3rem 0 0; font-size: 0.8rem; line-height: 1.25; }
 p:empty { margin: 0; }

@@ -44,7 +44,8 @@ input { position: absolute; inset: 0; z-index: 1; width: 100%; height: 100%; mar
 canvas { filter: drop-shadow(0 2px 1px #000c); transition: rotate 0.4s; }
 label:hover canvas { rotate: -14deg; }
 
-strong { overflow-wrap: anywhere; margin-top: 0.2rem; font: 1.05rem/1.3 var(--font-heading); color: #f6e7c4; }
+strong { margin-top: 0.2rem; font: 1.05rem/1.3 var(--font-heading); color: #f6e7c4; }
+label:nth-of-type(n + 7) strong { overflow-wrap: anywhere; }
 small { display: grid; font-size: 0.74rem; line-height: 1.3; color: #d3b3a8; }
 
 @media (max-width: 600px) {
