@@ -2,7 +2,7 @@
 import math { tau }
 import ../rules/coin { Coin, Flick }
 import ../rules/counter { Counter }
-import ../rules/currency { Kind, first_six }
+import ../rules/currency { Design, Kind, first_six }
 import ../rules/motion { Throw, Turn, full_lap }
 import ../rules/plane { point, radians, toward }
 import ../rules/surface { Surface }
@@ -164,6 +164,13 @@ test "a coin rings at the pitch that its size and metal give it" {
   )
   sound = whir_on(kind, :wood)
   expect strength_at(sound, own) > 10.0 * strength_at(sound, other)
+}
+
+test "a name, an emblem, a hole and a value change nothing of a coin's sound" (looks: Kind) {
+  Design { emblem, has_hole, value, .. } = looks.design
+  altered = Kind { ..looks, design: Design { ..moon.design, emblem, has_hole, value } }
+  var plain = studio_with(moon, :stone), other = studio_with(altered, :stone)
+  expect other.record(5) == plain.record(5)
 }
 
 test "the ridges of a rolling coin buzz at the rate that they meet the counter" {
