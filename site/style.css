@@ -51,7 +51,7 @@ main > header {
 /* It keeps its room, so that the counter doesn't shift under the first press. */
 .switches .done { visibility: hidden; }
 
-.controls { --gap: 0.5rem; margin: 1rem 0.6% 0; }
+.controls { --gap: 0.5rem; margin: 0.3rem 0.6% 0.6rem; }
 .tidying { margin-left: auto; }
 
 .beside {
@@ -81,7 +81,6 @@ main > header {
 .minting { --kept-free: 7.5rem; grid-template-rows: auto 1fr; gap: 0.6rem 1.25rem; align-items: start; }
 .minting .bench { grid-row: span 2; display: grid; grid-template-columns: minmax(0, 1fr); }
 .minting .stage { width: 100%; }
-.minting .controls { margin-block: 0.3rem 0.6rem; }
 .minting .drawer { order: 1; }
 
 @media (max-width: 960px) {

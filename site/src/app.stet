@@ -18,7 +18,7 @@ view Page() {
       <Switches/>
     </header>
     <div class="beside" class.minting={minting.is_open}>
-      <div class="bench"><Hints/><Stage/><Tray/><Controls/></div>
+      <div class="bench"><Hints/><Stage/><Controls/><Tray/></div>
       if minting.is_open { <Mint/> }
       <Loupe/>
     </div>

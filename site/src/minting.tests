@@ -202,6 +202,9 @@ test "the counter, the buttons and all of the mint are in sight at once, even on
     expect max(boxes[0].width, boxes[0].height) > 220.0
     expect (boxes[0].height > boxes[0].width) == (width < 500)
     expect not tab.overflows_horizontally(css("html"))
+
+    // Close may be just where Mint was, and a press there at once is ignored as a double press.
+    wait(1s)
     tab.tap("Close the mint")
   }
 }

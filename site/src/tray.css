@@ -41,6 +41,9 @@ input { position: absolute; inset: 0; z-index: 1; width: 100%; height: 100%; mar
   box-shadow: inset 0 3px 7px #000a, 0 1px 0 #ffffff14;
 }
 
+/* Smaller wells keep a second row in sight on a laptop. */
+.tray:has(label:nth-of-type(7)) .well { width: min(100%, 3.5rem); }
+
 canvas { filter: drop-shadow(0 2px 1px #000c); transition: rotate 0.4s; }
 label:hover canvas { rotate: -14deg; }
 

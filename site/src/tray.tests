@@ -97,6 +97,50 @@ test "six coins with the widest names make the counter no smaller, and the page 
   }
 }
 
+// Where Spin, Roll and Drop are, measured from the top of the page however it's scrolled.
+fn button_tops(tab: BrowserTab) -> List<F64> {
+  top = tab.bounding_box(css("html")).y
+  ["Spin", "Roll", "Drop"].map(button => tab.bounding_box(button).y - top)
+}
+
+test "in a window of 1280 by 800, the buttons stay in sight with one coin of one's own, or six" {
+  set_time_limit(240s)
+  tab = open_counter()
+  tab.resize(1280, 800)
+  for names in ["A", "B C D E F"] {
+    for name in names.words() { strike_as(tab, name) }
+    tab.reload()
+    for button in ["Spin", "Roll", "Drop"] {
+      box = tab.bounding_box(button)
+      expect box.y >= 0.0 and box.y + box.height <= 800.0
+    }
+
+    expect button_tops(tab).all(top => top <= 713.0)
+    expect tab.bounding_box(coins).width.is_near(896.8, 0.1)
+  }
+
+  expect tray_names(tab).size == 12
+}
+
+test "a full tray leaves the buttons where they were, no lower than they were beneath six coins" {
+  set_time_limit(240s)
+  tab = open_counter()
+
+  // The last figure is how far down the buttons were when they came after the tray.
+  windows = [(320, 530, 725.0), (620, 800, 571.0), (844, 340, 555.0), (1920, 1080, 830.0)]
+  before = windows.map(((width, height, _)) => {
+    tab.resize(width, height)
+    button_tops(tab)
+  })
+
+  for i in 0..6 { strike_as(tab, "WWWWWWWWWWW{i}") }
+  for i, (width, height, lowest) in windows {
+    tab.resize(width, height)
+    expect tray_names(tab).size == 12 and button_tops(tab) == before[i]
+    expect before[i].all(top => top <= lowest)
+  }
+}
+
 test "a saved coin that breaks a limit is left out, and the others and the ledger still load" {
   tab = open_counter()
   for name in ["Ducat", "Groat"] { strike_as(tab, name) }
