@@ -2,8 +2,8 @@
 import math { pi, tau }
 import ./currency { Design, Face, Kind }
 import ./motion {
-  Drag, Motion, Percent, State, Throw, Turn, full_lap, greatest_fall, last_stretch, least_fall,
-  upright,
+  Drag, Motion, Percent, Speed, State, Throw, Turn, full_lap, greatest_fall, last_stretch,
+  least_fall, upright,
 }
 import ./plane { Point, angle_of, bearing_of, radians, toward }
 import ./surface { Surface, within_rails }
@@ -29,6 +29,9 @@ pub data Flick {
   top: Face = :heads,
 }
 
+// How a rolling coin sends another off.
+pub data Hit { speed: Speed, heading: F64 }
+
 pub type Coin {
   pub readonly id: Int,
   pub readonly kind: Kind,
@@ -40,6 +43,8 @@ pub type Coin {
   // The point beneath its center.
   pub readonly place: Point,
   pub readonly heading: F64,
+  // Whether it was hit while it was settling. It then slides straight on, and doesn't curve.
+  pub readonly is_skidding: Bool = false,
   // How far the contact point has traveled round the coin's own rim, in radians.
   pub readonly rolled: F64,
   // Its age when a knock last made its contact point jump, or -1 if none has.
@@ -108,9 +113,10 @@ pub fn Coin.showing(self) -> Face? {
 pub fn Coin.surface(self) -> Surface { Surface.under(@place) }
 
 // How many times a second the contact point goes round the coin's own rim. The rim doesn't slip, so
-// it covers as much ground as the contact point does.
+// it covers as much ground as the contact point does, apart from a skid.
 pub fn Coin.rim_rate(self) -> F64 {
-  @motion.laps_a_second() * @tilt().cos() + @motion.millimeters_a_second() / (tau * @radius())
+  travel = if @is_skidding { 0.0 } else { @motion.millimeters_a_second() }
+  @motion.laps_a_second() * @tilt().cos() + travel / (tau * @radius())
 }
 
 // How many times a second the face turns. The circle that a low coin traces is nearly as long as
@@ -133,7 +139,7 @@ pub fn Coin.tick(edit self) {
 
   if not @is_moving() { return }
   turning = if @state() == :spinning { wander } else { @motion.laps_a_second() * tau }
-  @heading += F64(@motion.turn.sign) * turning * tick_seconds
+  if not @is_skidding { @heading += F64(@motion.turn.sign) * turning * tick_seconds }
   @place += toward(@heading) * (@motion.millimeters_a_second() * tick_seconds)
   @rolled += @rim_rate() * tau * tick_seconds
   drag = drag_on(@surface(), @kind.design)
@@ -168,6 +174,24 @@ pub fn Coin.bounce(edit self, normal: Point) -> F64 {
   if is_swung { @swung_at = @age }
   @motion.knock(contact, (rebound * 100.0).to_int_clamped(0, 100))
   impact
+}
+
+// What a knock from `other` does to this coin, if it does more than make it bounce. A rolling coin
+// hands a spinning or settling one half of the speed that it has toward it.
+pub fn Coin.hit_from(self, other: Coin) -> Hit? {
+  if other.state() != :rolling or @state() is :rolling | :flat { return none }
+  away = try (@place - other.place).normalize()
+  half = other.motion.speed / 2
+  speed = (toward(other.heading).dot(away) * F64(half)).to_int_clamped(0, half)
+  if speed > @motion.speed { Hit { speed, heading: angle_of(away) } } else { none }
+}
+
+pub fn Coin.set_off(edit self, hit: Hit) {
+  require @state() is :spinning | :settling
+
+  @motion.set_off(hit.speed)
+  @heading = hit.heading
+  @is_skidding = @state() == :settling
 }
 
 pub fn Coin.slap(edit self) {

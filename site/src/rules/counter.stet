@@ -305,10 +305,16 @@ fn Counter.part(edit self, first: Size, second: Size) {
   overlap = @coins[first].radius() + @coins[second].radius() - apart.length()
   if overlap <= 0.0 { return }
 
+  // A hit goes by the speeds from before the knock, and replaces the bounce of the coin that's hit.
+  first_hit = @coins[first].hit_from(@coins[second])
+  second_hit = @coins[second].hit_from(@coins[first])
+
   // The push is slightly askew, or else a dead straight row of coins would jam between two rails.
   normal = (apart + apart.perpendicular() * 0.05).normalize() else point(1, 0)
   shove = min(overlap / 2.0, largest_shove)
   impact = push(edit @coins[first], normal, shove) + push(edit @coins[second], -normal, shove)
+  if first_hit is some(hit) { @coins[first].set_off(hit) }
+  if second_hit is some(hit) { @coins[second].set_off(hit) }
   if impact < softest_impact { return }
   @events.push(Event { cause: :hit_coin(impact), coin: @coins[first] })
   @events.push(Event { cause: :hit_coin(impact), coin: @coins[second] })

@@ -207,6 +207,14 @@ pub fn Motion.knock(edit self, contact: Bearing, squareness: Percent) {
   @speed = @speed * (400 - squareness) / 400
 }
 
+// A hit gives the coin a new speed. A spinning one is held just below the speed at which it would
+// be rolling, since that would send it back a state, and change its wobble and its time.
+pub fn Motion.set_off(edit self, speed: Speed) {
+  require @state() is :spinning | :settling
+
+  @speed = if @state() == :spinning { min(speed, rolling_speed - 1) } else { speed }
+}
+
 pub fn Motion.degrees(self) -> F64 { F64(@tilt) / F64(degree) }
 pub fn Motion.millimeters_a_second(self) -> F64 { F64(@speed) / F64(millimeter_a_second) }
 pub fn Motion.laps_a_second(self) -> F64 { F64(@whirl) / F64(lap_a_second) }

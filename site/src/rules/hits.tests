@@ -1,0 +1,234 @@
+// These tests roll one coin into another. The one that's hit is the first on the counter.
+import math { pi }
+import ./coin { Coin, Flick }
+import ./counter { Counter }
+import ./currency { Kind }
+import ./ledger { Ledger }
+import ./motion { Percent, Throw, Turn }
+import ./plane { Point, point, toward }
+import ./samples { assorted, minnow, moon, tide }
+
+// A tap drops a coin at full strength.
+fn tapped(x: F64, kind: Kind = moon) -> Flick {
+  Flick { kind, place: point(x, 0), throw: :drop, strength: 100 }
+}
+
+const spun = Flick { kind: moon, place: point(0, 0), throw: :spin, strength: 60 }
+
+fn counter_after(ticks: Size, flicks: [Flick]) -> Counter {
+  var counter = Counter()
+  for flick in flicks { _ = counter.flick(flick) }
+  counter.advance(ticks)
+  counter
+}
+
+fn speed_of(coin: Coin) -> F64 { coin.motion.millimeters_a_second() }
+
+// Lets a roller go at the first coin's left side, heading `slant` degrees off its center. It's
+// slapped and taken off just after the knock, and what's returned is how it was then.
+fn roll_in(
+  edit counter: Counter,
+  kind: Kind = minnow,
+  strength: Percent = 80,
+  slant: F64 = 0.0,
+  turn: Turn = :clockwise,
+) -> Coin {
+  place = counter.coins[0].place - point(counter.coins[0].radius() + F64(kind.design.radius()), 0)
+  flick = Flick { kind, place, throw: :roll, strength, heading: slant.to_radians(), turn }
+  id = counter.flick(flick) else panic("there's room")
+  counter.advance(1)
+  roller = counter.find(id) else panic("it was just flicked")
+  counter.slap(id)
+  counter.pick_up(id)
+  _ = counter.take_events()
+  roller
+}
+
+fn expect_near(place: Point, x: F64) { expect place.x.is_near(x, 1.0) and place.y.abs() < 1.0 }
+
+fn ledger_of(edit counter: Counter) -> Ledger {
+  var ledger = Ledger {}
+  for event in counter.take_events() { ledger.enter(event) }
+  ledger
+}
+
+test "a settling Moon skids 50 mm from a roller of any size, and runs as long as it would have" {
+  var counter = counter_after(1000, [tapped(-30)])
+  _ = roll_in(edit counter, kind: each(assorted), turn: each(Turn.all))
+  expect speed_of(counter.coins[0]).is_near(150.0, 0.5) and counter.coins[0].state() == :settling
+  counter.advance(10_000)
+  expect_near(counter.coins[0].place, 20)
+  expect counter.coins[0].age / 100 == 95
+  expect counter.coins[0].age == counter_after(10_000, [tapped(-30)]).coins[0].age
+}
+
+test "a skid crosses a seam, and the record is for the slab where it ends" {
+  var counter = counter_after(1000, [tapped(20)])
+  _ = roll_in(edit counter, strength: 100)
+  expect speed_of(counter.coins[0]).is_near(170.0, 0.5) and counter.coins[0].surface() == :glass
+  counter.advance(10_000)
+  expect_near(counter.coins[0].place, 77)
+  ledger = ledger_of(edit counter)
+  expect ledger.longest(:moon, :stone) is some(time) and time / 100 == 77
+  expect ledger.longest(:moon, :glass) is none
+}
+
+test "a skidding coin bounces off a rail, and skids back" {
+  // The right rail is at 156 mm, and a Moon's rim is 22 mm from its center.
+  var counter = counter_after(1000, [tapped(114)])
+  _ = roll_in(edit counter)
+  while toward(counter.coins[0].heading).x > 0.0 { counter.advance(1) }
+  expect counter.take_events().map(event => event.cause) is [:hit_rail(impact)]
+    and impact.is_near(90.0, 1.0)
+  expect speed_of(counter.coins[0]).is_near(67.0, 1.0)
+  counter.advance(10_000)
+  expect_near(counter.coins[0].place, 112)
+  expect counter.coins[0].age / 100 == 72
+}
+
+test "a glancing hit sends a coin along the line between their centers, and more slowly" {
+  var counter = counter_after(1000, [tapped(0)])
+  _ = roll_in(edit counter, slant: each(-60.0, 60.0), turn: each(Turn.all))
+  expect 68.0 <= speed_of(counter.coins[0]) <= 82.0
+  counter.advance(10_000)
+  expect 23.0 <= counter.coins[0].place.x <= 27.0 and counter.coins[0].place.y.abs() < 1.0
+}
+
+test "a spinning coin that's hit keeps its tilt and its laps, and wanders and slows as any does" {
+  var counter = counter_after(5000, [spun])
+  _ = roll_in(edit counter, strength: 0, slant: each(-65.0, 65.0), turn: each(Turn.all))
+  (hit, missed) = (copy counter.coins[0], counter_after(5001, [spun]).coins[0])
+  expect 26.0 <= speed_of(hit) <= 33.0 and hit.heading.abs() < 0.05
+  expect (hit.motion.tilt, hit.motion.whirl) == (missed.motion.tilt, missed.motion.whirl)
+
+  // In a second a spinner turns by 1.3 radians, and keeps 78% of its speed.
+  counter.advance(1000)
+  expect (counter.coins[0].heading - hit.heading).is_near(1.3, 0.001)
+  expect speed_of(counter.coins[0]).is_near(0.78 * speed_of(hit), 0.5)
+
+  // It curls up as it settles, like any other.
+  while counter.coins[0].state() == :spinning { counter.advance(1) }
+  before = counter.coins[0].heading
+  counter.advance(200)
+  expect counter.coins[0].heading - before > pi
+}
+
+test "a spinning coin that's hit hard sets off as fast as it can without rolling" {
+  var counter = counter_after(5000, [spun])
+  _ = roll_in(edit counter, strength: each(0, 100))
+  expect counter.coins[0].state() == :spinning and counter.coins[0].motion.speed == 39_999
+  expect counter.coins[0].heading.abs() < 0.05
+}
+
+test "a slap stops a skid where it is, and it's tallied but sets no record" {
+  var counter = counter_after(1000, [tapped(-30)])
+  _ = roll_in(edit counter)
+  counter.advance(100)
+  counter.slap(0)
+  slapped_at = counter.coins[0].place
+  expect_near(slapped_at, -17)
+  counter.advance(10_000)
+  expect counter.coins[0].place == slapped_at and counter.coins[0].showing() == :heads
+  expect ledger_of(edit counter) == Ledger { heads: 1 }
+}
+
+test "a skidding coin bounces off a settling one, and hands on no speed" {
+  var counter = counter_after(1000, [tapped(-30), tapped(16, kind: tide)])
+  _ = roll_in(edit counter)
+  counter.advance(10_000)
+
+  // It meets the Tide at 120 mm/s, and leaves at 90, which takes it 30 mm back.
+  expect counter.coins[0].place.x.is_near(-50.0, 1.0)
+  expect (counter.coins[1].place - point(16, 0)).length() < 1.0
+}
+
+test "a flat coin grips the counter" {
+  var counter = counter_after(10_000, [tapped(0, kind: minnow)])
+  _ = roll_in(edit counter, kind: moon, strength: 100)
+  counter.advance(10_000)
+  expect counter.coins[0].place.length() < 1.0
+}
+
+test "the roller bounces off a coin that it hits just as it does off a flat one" {
+  (slant, turn) = (each(0.0, 45.0, -80.0), each(Turn.all))
+  var settling = counter_after(1000, [tapped(0)]), flat = counter_after(10_000, [tapped(0)])
+  roller = roll_in(edit settling, slant: slant, turn: turn)
+  twin = roll_in(edit flat, slant: slant, turn: turn)
+  expect (roller.motion, roller.place, roller.heading) == (twin.motion, twin.place, twin.heading)
+  expect speed_of(roller) < 280.0
+}
+
+test "a coin is hit whether it was flicked before the roller or after it" {
+  roll = Flick { kind: minnow, place: point(-33, 0), throw: :roll, strength: 80 }
+  expect speed_of(counter_after(1, [roll, tapped(0)]).coins[1]).is_near(150.0, 0.5)
+}
+
+test "two rolling coins only bounce" {
+  slow = Flick { kind: moon, place: point(0, 0), throw: :roll, strength: 0, heading: pi / 2.0 }
+  var counter = counter_after(0, [slow])
+  roller = roll_in(edit counter, strength: 100)
+  expect speed_of(counter.coins[0]) < 140.0 and speed_of(roller).is_near(255.0, 2.0)
+  expect toward(counter.coins[0].heading).y > 0.9
+}
+
+// The Moon has come back off the rail at 112 mm/s, and would leave a head-on bounce at 84.
+test "a second hit replaces a coin's speed only if it's more than the coin had before the knock" {
+  (strength, expected) = each((0, 84.0), (30, 84.0), (50, 120.0))
+  var counter = counter_after(1000, [tapped(133.5)])
+  _ = roll_in(edit counter)
+  counter.advance(4)
+  expect toward(counter.coins[0].heading).x < -0.99
+  _ = roll_in(edit counter, strength: strength)
+  expect speed_of(counter.coins[0]).is_near(expected, 2.0)
+  expect toward(counter.coins[0].heading).x > 0.99
+}
+
+test "a roller that's leaving hands on nothing, though it overlaps" {
+  leaving = Flick { kind: minnow, place: point(-20, 0), throw: :roll, strength: 100, heading: pi }
+  expect counter_after(1, [tapped(0), leaving]).coins[0].motion.speed == 0
+}
+
+test "on its own slab a coin that's hit leans, wobbles and ends just as one that's missed" (
+  kind: Kind,
+  roller: Kind,
+  is_spun: Bool,
+  strength: Percent,
+  wait: u8,
+  slant: i8,
+  turn: Turn,
+) {
+  set_time_limit(120s)
+  throw = if is_spun { Throw.spin } else { Throw.drop }
+  flick = Flick { kind, place: point(if is_spun { 0 } else { -30 }, 0), throw, strength: 0, turn }
+  var missed = counter_after(10 * Int(wait), [flick]), hit = copy missed
+  _ = roll_in(edit hit, kind: roller, strength: strength, slant: F64(slant) / 2.0)
+  missed.advance(1)
+  loop {
+    (coin, twin) = (hit.coins[0], missed.coins[0])
+    if coin.surface() != twin.surface() { break }
+    expect (coin.state(), coin.age, coin.showing()) == (twin.state(), twin.age, twin.showing())
+    expect (coin.motion.tilt, coin.motion.whirl) == (twin.motion.tilt, twin.motion.whirl)
+    expect coin.motion.contact == twin.motion.contact
+    if not is_spun {
+      expect (coin.rolled, coin.face_rate()) == (twin.rolled, twin.face_rate())
+    }
+
+    if not coin.is_moving() { break }
+    hit.advance(1)
+    missed.advance(1)
+  }
+}
+
+// A roll still has speed as it settles, and mustn't skid. The figures are from before there were
+// hits.
+test "a coin that meets no other ends when, where and how it always has" {
+  (throw, age, end, rolled) = each(
+    (Throw.roll, 10_086, point(127.643, -21.905), 790.506),
+    (Throw.spin, 10_633, point(-62.174, 21.160), 646.085),
+  )
+  flick = Flick { kind: moon, place: point(-60, 10), throw, strength: 70, heading: 0.5 }
+  coin = counter_after(11_000, [flick]).coins[0]
+  expect coin.age == age
+    and (coin.place - end).length() < 0.01
+    and coin.rolled.is_near(rolled, 0.01)
+}
