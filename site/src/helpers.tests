@@ -43,6 +43,14 @@ pub fn press_for(tab: BrowserTab, x: F64, y: F64, time: Duration) {
   tab.pointer_up()
 }
 
+// Drags to the right along the counter's middle. 90 mm is full strength.
+pub fn roll_right(tab: BrowserTab, from: F64, drag: F64) {
+  point_over(tab, from, 0)
+  tab.pointer_down()
+  point_over(tab, from + drag, 0)
+  tab.pointer_up()
+}
+
 // The coins' states, oldest first. A coin that shows either face is "flat".
 pub fn states_of(tab: BrowserTab) -> List<Text> {
   listed(tab).map(coin => {

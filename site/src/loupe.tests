@@ -1,5 +1,5 @@
 import test_tabs { BrowserTab, css, wait }
-import ./helpers { open_counter, press_for }
+import ./helpers { open_counter, press_for, roll_right }
 
 with test_tabs
 
@@ -44,6 +44,17 @@ test "exactly one state is marked, for the coin that was flicked last" {
   expect states(tab) == ["rolling"] and figures(tab)[2..4] == ["79.0°", "260 mm/s"]
   tab.click("Clear")
   expect states(tab).is_empty() and tab.is_visible("No coin to watch")
+}
+
+test "the close-up shows the speed of a coin that's hit, and the state that it was in" {
+  tab = open_counter()
+  tab.click("Clear")
+  roll_right(tab, -74, 100)
+  press_for(tab, -30, 0, 0ms)
+  wait(200ms)
+
+  // It set off at 170 mm/s, and loses 0.3% in each of 199 milliseconds.
+  expect figures(tab)[3..] == ["93 mm/s", "0.2 s"] and states(tab) == ["settling"]
 }
 
 test "slow motion runs at a fifth of the pace, and a hidden tab pauses" {

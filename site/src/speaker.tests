@@ -1,6 +1,7 @@
 import test_tabs { BrowserTab, css, wait }
-import ./helpers { coins, color_over, design, open_counter, press_for }
+import ./helpers { coins, color_over, design, ledger_rows, open_counter, press_for, roll_right }
 import ./rules/plane { Point, point, radians, toward }
+import ./rules/surface { Surface }
 import ./sound/cue { Whir }
 import ./rules/samples { moon }
 
@@ -36,6 +37,28 @@ test "the whir is at the spark that's drawn, and ends with a slap" {
   expect last_cue().whirs.is_empty()
   heard = Speaker.play.calls.flat_map(call => call.args.cue.strikes.map(strike => strike.cause))
   expect heard == [:flicked, :slapped]
+}
+
+test "a Moon that's hit over a seam whirs, lies and sets its record on the other side" {
+  set_time_limit(120s)
+  tab = open_counter()
+  tab.click("Clear")
+  press_for(tab, 20, 0, 0ms)
+  wait(1s)
+  tab.click("Minnow")
+  roll_right(tab, -13, 100)
+  for slab in [Surface.glass, :stone] {
+    wait(200ms)
+    expect last_cue().whirs[0].source.surface == slab
+  }
+
+  tab.press("shift+x")
+  wait(7s)
+  expect ledger_rows(tab)[5] == "Moon – – 7.7 s"
+
+  // It lies at 77 mm, and reaches 22 mm to either side.
+  expect [52.0, 58.0, 96.0, 103.0].map(x => color_over(tab, x, 0).a == 255)
+    == [false, true, true, false]
 }
 
 test "a trial that's out sounds and looks as it did, whatever is done in the mint" {

@@ -196,6 +196,16 @@ test "a rolling coin's taps stay with its contact point over the seams and off t
   expect recording.strays() == []
 }
 
+test "a coin that's hit over a seam still taps at its contact point" {
+  set_time_limit(120s)
+  (kind, throw) = (each(assorted), each(Throw.drop, Throw.spin))
+  target = Flick { kind, place: point(48, 0), throw, strength: 0 }
+  roller = Flick { kind: minnow, place: point(10, 0), throw: :roll, strength: 100 }
+  recording = record([target, roller], only: 0)
+  expect recording.passes.size > 60 and recording.swings.is_empty()
+  expect recording.strays() == []
+}
+
 test "the taps keep time on a sound card whose clock is a thousandth fast or slow" {
   set_time_limit(120s)
   flick = Flick { kind: moon, place: point(0, 0), throw: :spin, strength: 100 }
