@@ -2,8 +2,8 @@
 import math { pi, tau }
 import ./currency { Design, Face, Kind }
 import ./motion {
-  Drag, Motion, Percent, Speed, State, Throw, Turn, full_lap, greatest_fall, last_stretch,
-  least_fall, upright,
+  Drag, Motion, Percent, Speed, State, Throw, Turn, differ_only_in_speed, full_lap, greatest_fall,
+  last_stretch, least_fall, upright,
 }
 import ./plane { Point, angle_of, bearing_of, radians, toward }
 import ./surface { Surface, within_rails }
@@ -56,6 +56,7 @@ pub type Coin {
   claim if @motion.tilt > 0 { @motion.tilt + @age * least_fall <= upright }
   claim 0 <= @age <= ticks_a_minute
   claim @swung_at <= @age
+  claim if @is_skidding { @state() is :settling | :flat }
   claim @whirls.size == @age
   claim if @age > 0 and @motion.tilt > 0 { @whirls.last() == @motion.whirl }
 
@@ -74,7 +75,7 @@ pub spec fn has_whirled(before: Coin, after: Coin) -> Bool {
 
 pub fn Coin.new(id: Int, flick: Flick) -> Coin {
   claim result.id == id and result.kind == flick.kind and result.top == flick.top
-  claim result.is_moving()
+  claim result.is_moving() and not result.is_skidding
   claim result.age == 0 and result.motion.turn == flick.turn
   claim result.motion == Motion(
     flick.throw,
@@ -136,6 +137,8 @@ pub fn Coin.tick(edit self) {
   claim @motion.tilt <= max(0, old @motion.tilt - least_fall)
   claim last_stretch(@motion) >= last_stretch(old @motion) - greatest_fall
   claim has_whirled(old self, self) and @swung_at == old @swung_at
+  claim @is_skidding == old @is_skidding
+  claim if @is_skidding { identical(@heading, old @heading) }
 
   if not @is_moving() { return }
   turning = if @state() == :spinning { wander } else { @motion.laps_a_second() * tau }
@@ -179,6 +182,12 @@ pub fn Coin.bounce(edit self, normal: Point) -> F64 {
 // What a knock from `other` does to this coin, if it does more than make it bounce. A rolling coin
 // hands a spinning or settling one half of the speed that it has toward it.
 pub fn Coin.hit_from(self, other: Coin) -> Hit? {
+  claim if result is some(hit) {
+    other.state() == :rolling
+      and @state() is :spinning | :settling
+      and @motion.speed < hit.speed <= other.motion.speed / 2
+  }
+
   if other.state() != :rolling or @state() is :rolling | :flat { return none }
   away = try (@place - other.place).normalize()
   half = other.motion.speed / 2
@@ -188,6 +197,16 @@ pub fn Coin.hit_from(self, other: Coin) -> Hit? {
 
 pub fn Coin.set_off(edit self, hit: Hit) {
   require @state() is :spinning | :settling
+
+  // Nothing changes but how fast it travels, and which way.
+  claim identical(self, Coin {
+    ..old self,
+    motion: @motion,
+    heading: hit.heading,
+    is_skidding: @state() == :settling,
+  })
+
+  claim differ_only_in_speed(old @motion, @motion)
 
   @motion.set_off(hit.speed)
   @heading = hit.heading

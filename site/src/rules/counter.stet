@@ -172,15 +172,21 @@ pub fn Counter.pick_up(edit self, id: Int) {
   @coins.retain(coin => coin.id != id)
 }
 
-// Whether these are the same coins, the same way up and no faster, and each is either flat or has
-// lost at least `fall` of its tilt.
+// Whether these are the same coins, the same way up and in no earlier state, and each is either
+// flat or has lost at least `fall` of its tilt. One that's faster isn't rolling, and has at most
+// half of the speed of one that was.
 spec fn have_fallen(before: [Coin], after: [Coin], fall: Int) -> Bool {
   after.size == before.size and every i in 0..before.size {
     after[i].id == before[i].id
       and after[i].kind == before[i].kind
       and after[i].top == before[i].top
-      and after[i].motion.speed <= before[i].motion.speed
+      and Int(after[i].state()) >= Int(before[i].state())
       and after[i].motion.tilt <= max(0, before[i].motion.tilt - fall)
+      and if after[i].motion.speed > before[i].motion.speed {
+        after[i].state() != :rolling and any roller in before {
+          roller.state() == :rolling and 2 * after[i].motion.speed <= roller.motion.speed
+        }
+      }
   }
 }
 

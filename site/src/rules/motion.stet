@@ -137,6 +137,9 @@ pub fn Motion.tick(edit self, radius: Radius, drag: Drag) {
   // It wobbles faster and faster for as long as it settles.
   claim if old @state() == :settling and @state() == :settling { @whirl > old @whirl }
 
+  // Meanwhile it loses 0.3% of its speed, whatever the drag.
+  claim if old @state() == :settling and @state() == :settling { @speed == old @speed * 997 / 1000 }
+
   // The whirl is exactly the rate at which the contact point moves.
   claim @contact == (old @contact + @turn.sign * @whirl).floor_mod(full_lap)
 
@@ -212,7 +215,30 @@ pub fn Motion.knock(edit self, contact: Bearing, squareness: Percent) {
 pub fn Motion.set_off(edit self, speed: Speed) {
   require @state() is :spinning | :settling
 
+  claim differ_only_in_speed(old self, self)
+  claim @speed == if @tilt < 45 * degree { speed } else { min(speed, 40 * millimeter_a_second - 1) }
+
   @speed = if @state() == :spinning { min(speed, rolling_speed - 1) } else { speed }
+}
+
+pub spec fn differ_only_in_speed(one: Motion, other: Motion) -> Bool {
+  (one.state(), one.tilt, one.whirl, one.contact, one.turn)
+    == (other.state(), other.tilt, other.whirl, other.contact, other.turn)
+}
+
+// A coin that was hit and one that was missed are still alike a millisecond later, and neither is
+// rolling. So under the same drag they stay alike, and fall flat in the same millisecond.
+pub proof fn hit_keeps_time(hit: Motion, missed: Motion, radius: Radius, drag: Drag) {
+  require differ_only_in_speed(hit, missed) and hit.state() != :rolling
+
+  claim differ_only_in_speed(ticked(hit, radius, drag), ticked(missed, radius, drag))
+  claim ticked(hit, radius, drag).state() != :rolling
+}
+
+spec fn ticked(motion: Motion, radius: Radius, drag: Drag) -> Motion {
+  var later = motion
+  later.tick(radius, drag)
+  later
 }
 
 pub fn Motion.degrees(self) -> F64 { F64(@tilt) / F64(degree) }
