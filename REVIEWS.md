@@ -31,3 +31,36 @@ One small bug was found. It loses no data, and changes no time or record.
 - **The claims:** three slips were planted in a copy, and all 145 claims were still proved. A skidding coin met no drag, a settling coin's wobble hardly rose, and saved coins were dropped as they loaded. The tests catch them, and README.md now says that those parts are only tested.
 
 The sound wasn't listened to or measured, and no other browser was tried.
+
+## 2027-01-08, a second review, of 7b71678
+
+One more small bug was found. It loses no data, and changes no time or record. The code hasn't changed since the review above, so its bug and its questions are still open.
+
+### The bug
+
+**A name in Hebrew or Arabic is struck backward.**
+
+- **Input,** on the built page: open the mint, type `שלום` as the name, and strike it. Or type `دينار`, which is "dinar".
+- **Right answer:** heads reads as the name does in its field and in the tray, from right to left, and with the Arabic letters joined. The mint accepts both names. README.md says that heads has the name that was typed, and so did the mint's ticket.
+- **What it did:** the first letter is at the left and the last at the right, so the coin spells its name backward, as if "Ducat" were TACUD. The Arabic letters also stand apart. The mint shows both names so. After a reload the Hebrew coin is still backward in the tray, just above its name the right way round.
+
+### For the owner to decide
+
+1. **Should the chosen coin be marked in high contrast?** With forced colors, as in a Windows contrast theme, choose the Tide and press Drop. All six compartments then look alike, so nothing shows which coin is chosen. The close-up's four states look alike too, though its heading names the right one.
+2. **Should the keys work on a keyboard that isn't Latin?** In a Russian, Greek or Hebrew layout, the S key spins nothing. The page still lists it.
+3. **May a crash lose a coin that was just struck?** When Chromium was made to crash 1 s after a strike, the coin was gone at the next start, with no warning. After 10 s it was kept. README.md doesn't mention this.
+4. **May the notice of a full counter cover the buttons on a phone?** At 390 by 720, tap Spin thirteen times. The notice then lies over Spin, Roll and Drop, for about five seconds.
+5. **May a name turn the words after it round?** A name that's pasted with a right-to-left override (U+202E) is accepted, and the close-up then says "ssalg no gnilttes" for "settling on glass".
+
+### What was tried
+
+This review looked where the first didn't: at the sound, at what's drawn, and at the browser round the page. All of it was on the built page in Chromium, apart from the timing of taps and the wedged rollers.
+
+- **The sound, on the real audio thread:** one Moon and twelve hard rolls, at five sample rates from 8 to 192 kHz, and six extreme designs at the usual rate. No sample was invalid or reached full scale, though twelve rolls peak at 0.999. Clearing, slapping and coming to rest each ended in exact silence. Twelve rolls took under a fifth of the thread's time at 48 kHz.
+- **The sound, by tests of the synthesizer:** a spun Minnow's and Moon's taps were within 3 ms at about 140 and 250 frames a second, at either pace. They were within 8 ms at 15 and 20, and all but one of each coin's were at 10. Rollers wedged between coins and rails made up to 29 knocks in a frame, and didn't clip.
+- **Proved rules, on the page:** in 2,842 random keys, gestures and uneven frames, no state went backward and no flat coin changed its face. All 675 endings were tallied once, under the right face. The records of 72 drops, of 24 random designs on each slab, matched a separate calculation to the millisecond.
+- **Leaving and returning:** a tab that was hidden and then frozen, Back with and without the browser's cache, and a coin struck in another tab meanwhile. Over plain http the page says that it has no sound, and still strikes and saves. A coin that was struck while storage was full was saved by the next strike once there was room. The tally from that time was lost, as the page had warned.
+- **Input:** a pen, two mouse buttons at once, a phone turned during a hold, a double tap on Strike, Enter held on Melt, and keys after the focused button was disabled. Names of markup, emoji and twelve Ws were shown as typed.
+- **The open mint in 38 windows,** from 280 by 653 to 2560 by 1300, with and without a refusal. Everything was in sight in 35. Slap all and Clear ran 7 px off the window at 750 by 342, and 18 px at 640 by 280. The refusal ran 8 px off at 568 by 260.
+
+Nobody has listened to the sound, and no other browser or real phone was tried. README.md's proved list wasn't checked again, as the issue asked.
