@@ -78,7 +78,7 @@ fn tint(colors: [TestColor]) -> Point {
 // Rolls coins and slaps them at once, until one is said to show this face. Since it was aimed at
 // the front, its picture is either upright or upside down.
 fn lay(tab: BrowserTab, kind: Kind, face: Face) {
-  tab.click(kind.label)
+  if kind.label != "Trial" { tab.click(kind.label) }
   for _ in 0..30 {
     tab.press("c")
     point_over(tab, 0, 0)
@@ -162,6 +162,45 @@ test "a struck coin has its name round its heads, and is drawn with the face it'
     drawn = on_counter(tab, kind)
     like_heads = max(likeness(drawn, heads), likeness(drawn.reversed(), heads))
     expect (like_heads > 0.6) == (face == :heads) and tint(drawn).y < -40.0
+  }
+}
+
+// The colors where a short name is, at the top of a face whose radii are in pixels.
+fn short_name_of(tab: BrowserTab, canvas: Str, center: Point, radii: Point) -> List<TestColor> {
+  List.filled_by(120, i => {
+    spot = toward(-1.9 + 0.011 * F64(i / 2)) * (if i % 2 == 0 { 0.7 } else { 0.77 })
+    at = center + spot * radii
+    tab.color_at(canvas, at.x, at.y)
+  })
+}
+
+// test/lettering.mjs reads the name in the mint and in the tray.
+test "a Hebrew name is on the counter as the mint shows it, on a trial and after a reload" {
+  set_time_limit(240s)
+  tab = open_counter()
+  tab.resize(1280, 800, pixel_ratio: 2.0)
+  tab.click("Mint")
+  design(tab, 50, 40, "gold", "smooth edge")
+  previews = ["םולש", "שלום"].map(name => {
+    tab.type("Name", name)
+    box = tab.bounding_box(css("#mint-heads"))
+    middle = point(box.width, box.height) / 2
+    short_name_of(tab, css("#mint-heads"), middle, middle)
+  })
+
+  for label in ["Trial", "שלום"] {
+    if label == "Trial" {
+      tab.focus("Hole")
+    } else {
+      tab.click("Strike")
+      tab.reload()
+    }
+
+    lay(tab, Kind { ..grandest, label }, :heads)
+    (center, radii) = face_on_counter(tab, grandest)
+    either_way_up = [radii, -radii].map(way => short_name_of(tab, coins, center, way))
+    expect previews.map(preview => either_way_up.any(drawn => likeness(drawn, preview) > 0.6))
+      == [false, true]
   }
 }
 
