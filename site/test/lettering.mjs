@@ -125,6 +125,34 @@ await test("a Hebrew or Arabic name reads on heads as it does in the tray", asyn
   assert.equal(stretches(unrolled(await headsInMint(tab, "دينار"))).length, 3);
 });
 
+// Each name has a word that's read from the right, with anything at all before and after it.
+function drawNames(count) {
+  let seed = 1;
+  const oneOf = (choices) => choices[(seed = (seed * 48271) % 2147483647) % choices.length];
+  const alphabets = ["אבגדהכלמסעפצקרשת", "ابتجدرسصطعفكلمنهوي", "پچژکگیلمه", "ߊߋߌߓߕߖߘߞߡߛ", "\ufb2a\ufb31\ufb3b\ufb4a"];
+  const word = (letters) => listOf(oneOf([2, 3, 4]), () => oneOf([...letters])).join("");
+  const others = ["", "25", "1.5", "٢٥", "Ab", "(x)", "?", "[", "אב", "لا"];
+  return listOf(count, (i) => {
+    const parts = [oneOf(others), word(alphabets[i % alphabets.length]), oneOf(others)];
+    return parts.join(oneOf(["", " "])).trim();
+  });
+}
+
+await test("so does any name that's read from the right, whatever it's mixed with", async (tab) => {
+  const names = drawNames(18);
+  while (names.length > 0) await expectToReadAsInTray(tab, names.splice(0, 6));
+
+  // These are the widest and the tallest.
+  await expectToReadAsInTray(tab, ["ش".repeat(12), "W".repeat(11) + "א", "لإ أج", "שָׁלוֹם"]);
+});
+
+await test("so does a saved name that an override turns round", async (tab) => {
+  const name = "Du\u202ecat";
+  await save(tab, [name]);
+  const heads = unrolled(await canvasPicture(tab, `${compartment(0)} canvas`));
+  assert(likeness(heads, await nameInTray(tab, 0), name) > 0.75);
+});
+
 await test("Latin letters stand apart, each a twenty-first of the way round", async (tab) => {
   await save(tab, ["Ducat"]);
   const letters = stretches(unrolled(await headsInMint(tab, "Ducat")));
