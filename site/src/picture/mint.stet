@@ -1,24 +1,14 @@
 // Strikes the picture of each face once, to be squashed and turned wherever a coin is drawn.
 import browser
-import math { tau }
-import unicode
 import ../rules/currency { Design, Face, Kind }
 import ../rules/draft { Draft }
 import ../rules/plane { point }
 import ./dies { Luster, luster }
+import ./lettering { Lettering, fill_lettering, motto_step, name_step }
 import ./outline { outline }
 import ./pen { Pen, add_polygon, blank_sheet, briefly, start_circle }
 
 const picture_size = 320
-
-// The angles from one letter to the next. A name has more room, since its letters may all be wide.
-const motto_step = tau / 27.0
-const name_step = tau / 21.0
-
-// Any wider, the lettering would run into the stars beneath it.
-const widest_lettering = 19.0 * motto_step
-
-data Lettering { words: Text, step: F64 }
 
 pub type Faces { pictures: Map<Kind, List<HTMLCanvasElement>> }
 
@@ -119,20 +109,5 @@ fn fill_tails(pen: Pen, design: Design) {
   } else {
     pen.font = "bold 88px 'Times New Roman', serif"
     pen.fill_text("{design.value}", 0, 29)
-  }
-}
-
-fn fill_lettering(pen: Pen, lettering: Lettering) {
-  pen.font = "bold 20px Georgia, serif"
-  letters = unicode.graphemes(lettering.words).list()
-
-  // Capitals can outnumber a name's letters, since ß becomes SS. Then they're squeezed.
-  squeeze = min(1.0, widest_lettering / (F64(letters.size) * lettering.step))
-  for i, letter in letters {
-    briefly(pen, () => {
-      pen.rotate((F64(i) - F64(letters.size - 1) / 2.0) * lettering.step * squeeze)
-      pen.scale(squeeze, 1)
-      pen.fill_text(letter, 0, -69, 26)
-    })
   }
 }
