@@ -219,6 +219,45 @@ test "on its own slab a coin that's hit leans, wobbles and ends just as one that
   }
 }
 
+// A Moon that's rolled at the front rail. It's settling 4.5 s later, and still going at 63 mm/s.
+const bowled = Flick {
+  kind: moon,
+  place: point(0, 0),
+  throw: :roll,
+  strength: 100,
+  heading: pi / 2.0,
+}
+
+// The turns of its face and the clicks of its ridges in a second.
+fn rates_of(coin: Coin) -> Text {
+  clicks = coin.rim_rate() * F64(coin.kind.design.edge.bumps)
+  "{coin.face_rate().to_fixed(2)} turns, {clicks.to_fixed(0)} clicks"
+}
+
+test "a rolled Moon that's hit as it settles keeps its face's turns and its clicks" {
+  var counter = counter_after(4500, [bowled])
+  expect counter.coins[0].state() == :settling and speed_of(counter.coins[0]).is_near(63.0, 0.5)
+  _ = roll_in(edit counter, strength: 100)
+  expect speed_of(counter.coins[0]).is_near(170.0, 0.5)
+  expect rates_of(counter.coins[0]) == "0.84 turns, 424 clicks"
+  counter.advance(500)
+  expect rates_of(counter.coins[0]) == "0.89 turns, 467 clicks"
+  counter.advance(10_000)
+  expect counter.coins[0].place.x.is_near(58.0, 0.5) and counter.coins[0].surface() == :stone
+  expect counter.coins[0].age / 100 == 121
+}
+
+test "a hit leaves a dropped coin's face as it was, but a spinning one's rim grips" {
+  (flick, wait, missed, hit) = each(
+    (Flick { ..tapped(0), strength: 60 }, 1000, "0.69", "0.69"),
+    (Flick { ..spun, kind: minnow }, 5000, "2.20", "1.67"),
+  )
+  var counter = counter_after(wait, [flick])
+  _ = roll_in(edit counter, strength: 100)
+  expect counter_after(wait + 1, [flick]).coins[0].face_rate().to_fixed(2) == missed
+  expect counter.coins[0].face_rate().to_fixed(2) == hit
+}
+
 // A roll still has speed as it settles, and mustn't skid. The figures are from before there were
 // hits.
 test "a coin that meets no other ends when, where and how it always has" {
