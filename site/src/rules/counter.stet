@@ -300,12 +300,23 @@ fn Counter.part_coins(edit self) {
   }
 }
 
+spec fn turns_alike(before: Coin, after: Coin) -> Bool {
+  if before.state() == :settling {
+    identical(after.face_rate(), before.face_rate())
+      and identical(after.rim_rate(), before.rim_rate())
+  }
+}
+
 // Each coin keeps clear the circle that it will cover once it's flat.
 fn Counter.part(edit self, first: Size, second: Size) {
   require first < second < @coins.size
 
   claim have_fallen(old @coins, @coins, 0)
   claim are_only_knocked(old self, self)
+
+  // A roller doesn't change how a settling coin's face turns or its ridges click.
+  claim if (old @coins)[second].state() == :rolling { turns_alike((old @coins)[first], @coins[first]) }
+  claim if (old @coins)[first].state() == :rolling { turns_alike((old @coins)[second], @coins[second]) }
 
   apart = @coins[first].place - @coins[second].place
   overlap = @coins[first].radius() + @coins[second].radius() - apart.length()

@@ -5,7 +5,7 @@ import ./counter { Counter }
 import ./currency { Kind }
 import ./ledger { Ledger }
 import ./motion { Percent, Throw, Turn }
-import ./plane { Point, point, toward }
+import ./plane { Point, angle_of, point, toward }
 import ./samples { assorted, minnow, moon, tide }
 
 // A tap drops a coin at full strength.
@@ -256,6 +256,68 @@ test "a hit leaves a dropped coin's face as it was, but a spinning one's rim gri
   _ = roll_in(edit counter, strength: 100)
   expect counter_after(wait + 1, [flick]).coins[0].face_rate().to_fixed(2) == missed
   expect counter.coins[0].face_rate().to_fixed(2) == hit
+}
+
+data Knock { roller: Kind, strength: Percent, slant: i8, pause: u8 }
+type Knocks = List<Knock> where it.size <= 4
+
+// Lets a roller go so that it overlaps the first coin, from the side that's clear of the rails.
+fn knock_into(edit counter: Counter, knock: Knock) {
+  target = copy counter.coins[0]
+  heading = angle_of(target.place)
+  place =
+    target.place - toward(heading) * (target.radius() + F64(knock.roller.design.radius()) - 4.0)
+  aim = heading + F64(knock.slant).to_radians()
+  _ = counter.flick(Flick {
+    kind: knock.roller,
+    place,
+    throw: :roll,
+    strength: knock.strength,
+    heading: aim,
+  })
+}
+
+// The twin isn't on any counter, so it meets no coin and no rail. The rollers stay, and may hit
+// again or lie in the way.
+fn expect_to_turn_as_if_missed(flick: Flick, wait: Size, first: Knock, later: [Knock]) {
+  var counter = counter_after(0, [flick])
+  while counter.coins[0].state() != :settling { counter.advance(1) }
+  counter.advance(wait)
+  var twin = copy counter.coins[0]
+  for i, knock in [first] + later {
+    knock_into(edit counter, knock)
+    for _ in 0..(if i < later.size { 1 + Int(knock.pause) } else { 1500 }) {
+      if counter.coins[0].surface() != twin.surface() { return }
+      counter.advance(1)
+      twin.tick()
+      coin = counter.coins[0]
+      expect (coin.face_rate(), coin.rim_rate(), coin.rolled)
+        == (twin.face_rate(), twin.rim_rate(), twin.rolled)
+    }
+  }
+}
+
+test "however a settling coin was thrown and is knocked about, its face turns as if it were missed" (
+  kind: Kind,
+  throw: Throw,
+  strength: Percent,
+  x: i8,
+  y: i8,
+  heading: i8,
+  wait: u8,
+  first: Knock,
+  later: Knocks,
+) {
+  set_time_limit(120s)
+  flick = Flick { kind, place: point(F64(x), F64(y)), throw, strength, heading: F64(heading) }
+  expect_to_turn_as_if_missed(flick, wait, first, later)
+}
+
+// It's going at over 70 mm/s, and so takes no speed from the gentlest roller.
+test "so does one that's hit too gently to be sent off, and only bounces" {
+  gentle = Knock { roller: minnow, strength: 0, slant: each(-40, 0, 40), pause: 0 }
+  flick = Flick { ..bowled, place: point(each(-40.0, 0.0, 40.0), 0), turn: each(Turn.all) }
+  expect_to_turn_as_if_missed(flick, each(0, 60, 120), gentle, [])
 }
 
 // A roll still has speed as it settles, and mustn't skid. The figures are from before there were
