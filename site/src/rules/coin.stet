@@ -43,7 +43,7 @@ pub type Coin {
   // The point beneath its center.
   pub readonly place: Point,
   pub readonly heading: F64,
-  // Whether it was hit while it was settling. It then slides straight on, and doesn't curve.
+  // Whether it was sent off while it was settling. It then slides straight on, and doesn't curve.
   pub readonly is_skidding: Bool = false,
   // How far the contact point has traveled round the coin's own rim, in radians.
   pub readonly rolled: F64,
@@ -114,9 +114,9 @@ pub fn Coin.showing(self) -> Face? {
 pub fn Coin.surface(self) -> Surface { Surface.under(@place) }
 
 // How many times a second the contact point goes round the coin's own rim. The rim doesn't slip, so
-// it covers as much ground as the contact point does, apart from a skid.
+// it covers as much ground as the contact point does, or would have done but for a hit.
 pub fn Coin.rim_rate(self) -> F64 {
-  travel = if @is_skidding { 0.0 } else { @motion.millimeters_a_second() }
+  travel = @motion.rim_millimeters_a_second()
   @motion.laps_a_second() * @tilt().cos() + travel / (tau * @radius())
 }
 
@@ -177,6 +177,12 @@ pub fn Coin.bounce(edit self, normal: Point) -> F64 {
   if is_swung { @swung_at = @age }
   @motion.knock(contact, (rebound * 100.0).to_int_clamped(0, 100))
   impact
+}
+
+// A roller knocks a settling coin's rim loose, however gently they meet. From then on, no knock
+// changes how its face turns.
+pub fn Coin.meet(edit self, other: State) {
+  if @state() == :settling and other == :rolling { @motion.lose_grip() }
 }
 
 // What a knock from `other` does to this coin, if it does more than make it bounce. A rolling coin

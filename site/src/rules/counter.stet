@@ -278,11 +278,16 @@ fn Counter.move_coins(edit self) {
   }
 }
 
-// Knocks take no time, and end no coin.
+// Knocks take no time, end no coin, and don't change how a sliding rim turns.
 spec fn are_only_knocked(before: Counter, after: Counter) -> Bool {
   after.coins.size == before.coins.size
     and every i, coin in before.coins {
-      after.coins[i].age == coin.age and after.coins[i].motion.tilt == coin.motion.tilt
+      after.coins[i].age == coin.age
+        and after.coins[i].motion.tilt == coin.motion.tilt
+        and if coin.motion.missed_speed is not none {
+          after.coins[i].motion.missed_speed == coin.motion.missed_speed
+            and turns_alike(coin, after.coins[i])
+        }
     }
     and have_whirled(before.coins, after.coins, 0)
     and keeps_events(before, after)
@@ -301,10 +306,8 @@ fn Counter.part_coins(edit self) {
 }
 
 spec fn turns_alike(before: Coin, after: Coin) -> Bool {
-  if before.state() == :settling {
-    identical(after.face_rate(), before.face_rate())
-      and identical(after.rim_rate(), before.rim_rate())
-  }
+  identical(after.face_rate(), before.face_rate())
+    and identical(after.rim_rate(), before.rim_rate())
 }
 
 // Each coin keeps clear the circle that it will cover once it's flat.
@@ -314,9 +317,13 @@ fn Counter.part(edit self, first: Size, second: Size) {
   claim have_fallen(old @coins, @coins, 0)
   claim are_only_knocked(old self, self)
 
-  // A roller doesn't change how a settling coin's face turns or its ridges click.
-  claim if (old @coins)[second].state() == :rolling { turns_alike((old @coins)[first], @coins[first]) }
-  claim if (old @coins)[first].state() == :rolling { turns_alike((old @coins)[second], @coins[second]) }
+  // A roller doesn't change how a settling coin's face turns or its ridges click. It leaves the rim
+  // sliding, so neither does any later knock.
+  claim identical(self, old self) or every (one, other) in [(first, second), (second, first)] {
+    if (old @coins)[one].state() == :settling and (old @coins)[other].state() == :rolling {
+      turns_alike((old @coins)[one], @coins[one]) and @coins[one].motion.missed_speed is not none
+    }
+  }
 
   apart = @coins[first].place - @coins[second].place
   overlap = @coins[first].radius() + @coins[second].radius() - apart.length()
@@ -325,6 +332,9 @@ fn Counter.part(edit self, first: Size, second: Size) {
   // A hit goes by the speeds from before the knock, and replaces the bounce of the coin that's hit.
   first_hit = @coins[first].hit_from(@coins[second])
   second_hit = @coins[second].hit_from(@coins[first])
+
+  @coins[first].meet(@coins[second].state())
+  @coins[second].meet(@coins[first].state())
 
   // The push is slightly askew, or else a dead straight row of coins would jam between two rails.
   normal = (apart + apart.perpendicular() * 0.05).normalize() else point(1, 0)

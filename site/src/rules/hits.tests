@@ -7,6 +7,7 @@ import ./ledger { Ledger }
 import ./motion { Percent, Throw, Turn }
 import ./plane { Point, angle_of, point, toward }
 import ./samples { assorted, minnow, moon, tide }
+import ./surface { Surface }
 
 // A tap drops a coin at full strength.
 fn tapped(x: F64, kind: Kind = moon) -> Flick {
@@ -244,7 +245,7 @@ test "a rolled Moon that's hit as it settles keeps its face's turns and its clic
   expect rates_of(counter.coins[0]) == "0.89 turns, 467 clicks"
   counter.advance(10_000)
   expect counter.coins[0].place.x.is_near(58.0, 0.5) and counter.coins[0].surface() == :stone
-  expect counter.coins[0].age / 100 == 121
+  expect counter.coins[0].age == 12_051
 }
 
 test "a hit leaves a dropped coin's face as it was, but a spinning one's rim grips" {
@@ -277,6 +278,13 @@ fn knock_into(edit counter: Counter, knock: Knock) {
   })
 }
 
+// A millisecond's drag is that of the slab where it ends, which is less than a millimeter away.
+fn will_share_a_slab(one: Coin, other: Coin) -> Bool {
+  [one, other].all(coin => {
+    [point(-1, 0), point(1, 0)].all(step => Surface.under(coin.place + step) == one.surface())
+  })
+}
+
 // The twin isn't on any counter, so it meets no coin and no rail. The rollers stay, and may hit
 // again or lie in the way.
 fn expect_to_turn_as_if_missed(flick: Flick, wait: Size, first: Knock, later: [Knock]) {
@@ -287,7 +295,7 @@ fn expect_to_turn_as_if_missed(flick: Flick, wait: Size, first: Knock, later: [K
   for i, knock in [first] + later {
     knock_into(edit counter, knock)
     for _ in 0..(if i < later.size { 1 + Int(knock.pause) } else { 1500 }) {
-      if counter.coins[0].surface() != twin.surface() { return }
+      if not will_share_a_slab(counter.coins[0], twin) { return }
       counter.advance(1)
       twin.tick()
       coin = counter.coins[0]

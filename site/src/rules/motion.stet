@@ -35,6 +35,9 @@ pub table Turn     | sign: Int {
 const settling_tilt = 45 * degree
 const rolling_speed = 40 * millimeter_a_second
 
+// The millionths of its speed that a settling coin loses each millisecond.
+const settling_drag = 3000
+
 // At this tilt the last of the air is squeezed out, and the coin claps down.
 const last_tilt = degree / 10
 
@@ -54,7 +57,11 @@ pub type Motion {
   // The direction from the coin's center to the point where its rim touches the counter.
   pub readonly contact: Bearing,
   pub readonly turn: Turn,
+  // Once a roller has hit it while it's settling, its rim slides. This is then the speed that it
+  // would have if it had been missed, and had met nothing since.
+  pub readonly missed_speed: Speed? = none,
 }
+  claim if @missed_speed is not none { @state() == :settling }
   // A flat coin is perfectly still, and no other coin is.
   claim if @tilt == 0 { @speed == 0 and @whirl == 0 } else { @whirl > 0 }
   // The whirl can creep up only as fast as the tilt runs out, so it never overflows.
@@ -74,6 +81,9 @@ pub fn Motion.state(self) -> State {
   if @tilt < settling_tilt { return :settling }
   if @speed < rolling_speed { :spinning } else { :rolling }
 }
+
+// How much of its travel the rim rolls through.
+pub fn Motion.rim_speed(self) -> Speed { @missed_speed else @speed }
 
 pub fn Motion.new(
   throw: Throw,
@@ -140,6 +150,11 @@ pub fn Motion.tick(edit self, radius: Radius, drag: Drag) {
   // Meanwhile it loses 0.3% of its speed, whatever the drag.
   claim if old @state() == :settling and @state() == :settling { @speed == old @speed * 997 / 1000 }
 
+  // A rim that slides goes on sliding, and slows just as the missed coin would.
+  claim if old @missed_speed is some(missed) and @state() == :settling {
+    @missed_speed == missed * 997 / 1000
+  }
+
   // The whirl is exactly the rate at which the contact point moves.
   claim @contact == (old @contact + @turn.sign * @whirl).floor_mod(full_lap)
 
@@ -186,7 +201,8 @@ fn Motion.settle(edit self, radius: Radius, drag: Drag) {
   tilt = @tilt - least_fall - skidding * drag / 1_000_000
   if tilt < last_tilt { return @stop() }
   @tilt = tilt
-  @speed = slowed(@speed, 3000)
+  @speed = slowed(@speed, settling_drag)
+  @missed_speed = @missed_speed.map(missed => slowed(missed, settling_drag))
   @whirl = max(@whirl + 1, balanced_whirl(tilt, radius))
 }
 
@@ -199,7 +215,7 @@ fn slowed(speed: Speed, millionths: Drag) -> Speed {
 pub fn Motion.stop(edit self) {
   claim @state() == :flat
 
-  self = Motion { ..self, tilt: 0, speed: 0, whirl: 0 }
+  self = Motion { ..self, tilt: 0, speed: 0, whirl: 0, missed_speed: none }
 }
 
 // A knock swings the coin round, and takes up to a quarter of its speed if it's head on.
@@ -208,6 +224,12 @@ pub fn Motion.knock(edit self, contact: Bearing, squareness: Percent) {
 
   @contact = contact
   @speed = @speed * (400 - squareness) / 400
+}
+
+pub fn Motion.lose_grip(edit self) {
+  require @state() == :settling
+
+  @missed_speed = @rim_speed()
 }
 
 // A hit gives the coin a new speed. A spinning one is held just below the speed at which it would
@@ -243,4 +265,5 @@ spec fn ticked(motion: Motion, radius: Radius, drag: Drag) -> Motion {
 
 pub fn Motion.degrees(self) -> F64 { F64(@tilt) / F64(degree) }
 pub fn Motion.millimeters_a_second(self) -> F64 { F64(@speed) / F64(millimeter_a_second) }
+pub fn Motion.rim_millimeters_a_second(self) -> F64 { F64(@rim_speed()) / F64(millimeter_a_second) }
 pub fn Motion.laps_a_second(self) -> F64 { F64(@whirl) / F64(lap_a_second) }
