@@ -60,6 +60,13 @@ main > header {
   gap: 1.25rem;
 }
 
+/* src/notice.stet places the notice. Taps pass through it, so it has no button to dismiss it. Only
+   the newest is shown, since they all say the same. */
+.toasts, .toast { pointer-events: none; }
+.toasts { padding-block: 0.3rem; }
+.toast { width: fit-content; margin: 0 auto; padding-inline: 0.8rem; animation: none; }
+.toast + .toast, .toast-dismiss { display: none; }
+
 .below { margin-top: 3rem; }
 .below h2 { margin-bottom: 0.4rem; font-size: 1.4rem; }
 .book { --background: #120d0a; --card: #120d0a; margin-inline: 0.6%; }

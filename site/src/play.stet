@@ -1,6 +1,6 @@
 // The state of the counter, and the clock that moves it.
-import widgets/toasts
 import ./book
+import ./notice
 import ./picture/marks { Marks }
 import ./rules/coin { Flick }
 import ./rules/counter { Counter, shortest_fall_time }
@@ -62,7 +62,7 @@ fn opening() -> Counter {
 pub fn flick(thrown: Flick) {
   match @counter.flick(thrown) {
     some(id) => @trace = Trace(id)
-    none => toasts.show("The counter is full of moving coins. Slap one, or let one settle.")
+    none => notice.say_counter_is_full()
   }
 
   report_if_silent()
