@@ -61,3 +61,42 @@ await testInBothThemes("the chosen coin and its state are marked", async (tab) =
   await tab.press("x");
   assert.deepEqual(await newlyMarked(tab, states, spinning), [3]);
 });
+
+// Everything on the page that can be on or off. A radio button is seen as its compartment.
+const choices = `[...document.querySelectorAll("[aria-pressed], [aria-current], :is([type=radio], [type=checkbox])")]`;
+
+// Gives each of them a number, and returns its name and whether it's on.
+function survey(tab) {
+  return tab.evaluate(`${choices}.map((choice, i) => {
+    (choice.type === "radio" ? choice.closest("label") : choice).dataset.choice = i;
+    const isOn = choice.checked ?? (choice.ariaPressed ?? choice.ariaCurrent) === "true";
+    return [(choice.closest("label") ?? choice).textContent, isOn];
+  })`);
+}
+
+await testInBothThemes("whatever can be on or off shows which it is", async (tab) => {
+  await tab.evaluate(`${element("#open-mint")}.click()`);
+  const seen = new Map();
+  async function look() {
+    await tab.evaluate("document.activeElement.blur()");
+    await waitForTransitions(tab);
+    for (const [i, [name, isOn]] of (await survey(tab)).entries()) {
+      if (!seen.has(name)) seen.set(name, {});
+      seen.get(name)[isOn] ??= await screenPicture(tab, `[data-choice="${i}"]`);
+    }
+  }
+
+  for (const key of "rsdx") {
+    await tab.press(key);
+    await look();
+  }
+
+  for (const i of (await survey(tab)).keys()) {
+    await tab.evaluate(`${choices}[${i}].click()`);
+    await look();
+  }
+
+  const unmarked = [...seen].filter(([, pictures]) => !isPlainlyMarked(pictures.true, pictures.false));
+  assert.deepEqual(unmarked.map(([name]) => name), []);
+  assert.equal(seen.size, 16);
+});
