@@ -40,3 +40,8 @@ dl > .turns { grid-column: span 3; color: var(--brass); }
   .loupe { display: grid; grid-template-columns: 1fr 19rem 1fr; }
   canvas { height: 100%; contain: size; }
 }
+
+/* Forced colors make every border and word alike, so the mark is in the theme's own colors. */
+@media (forced-colors: active) {
+  li[aria-current="true"] { forced-color-adjust: none; border-color: CanvasText; background: Highlight; color: HighlightText; }
+}

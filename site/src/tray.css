@@ -58,3 +58,10 @@ small { display: grid; font-size: 0.74rem; line-height: 1.3; color: #d3b3a8; }
   strong { font-size: 0.8rem; }
   small { display: none; }
 }
+
+/* Forced colors drop backgrounds and shadows, so the mark is in the theme's own colors. */
+@media (forced-colors: active) {
+  label.chosen { forced-color-adjust: none; background: Highlight; box-shadow: none; }
+  label:has(:focus-visible) { outline-color: CanvasText; outline-offset: 1px; }
+  .chosen :is(strong, small) { color: HighlightText; }
+}
