@@ -1,8 +1,12 @@
+import json
 import test_tabs { BrowserTab, css, open_tab, wait }
 import ./helpers {
   chosen_name, coins, complaint, design, has_no_record, ledger_rows, listed, open_counter,
   point_over, press_for, run_time, settings, strike_as, tallied, tray_names,
 }
+import ./rules/purse { OwnCoin, Saved }
+import ./rules/samples { moon }
+import ./rules/surface { Surface }
 
 with test_tabs
 
@@ -66,6 +70,50 @@ test "a refused strike says why, and leaves the design as it was" {
   expect tray_names(tab)[6..] == ["Écu", "Twelve chars"] and chosen_name(tab) == "Twelve chars"
   tab.click("Mint")
   expect settings(tab) == before and complaint(tab) == ""
+}
+
+test "what can't be seen in a typed name neither makes it a name nor makes it another" {
+  set_time_limit(240s)
+  tab = open_counter()
+  strike_as(tab, "A B")
+  taken = "A coin in the tray already has that name."
+  for (name, reason) in [
+    ("\u{200b}", "Give your coin a name."),
+    ("Moon\u{200b}", taken),
+    ("Mo\u{ad}on", taken),
+    ("Trial\u{200b}", "“Trial” is what the mint calls a piece that you’re trying."),
+    ("A  B", taken),
+    ("A\u{a0}B", taken),
+  ] {
+    strike_as(tab, name)
+    expect complaint(tab) == reason
+  }
+
+  for name in ["ABCDEF   GHIJK", "Ducat\u{202e}"] { strike_as(tab, name) }
+  expect saved_names(tab) == ["A B", "ABCDEF GHIJK", "Ducat"]
+  tab.click("Drop")
+  expect tab.texts(css(".loupe h2")) == ["Ducat, settling on glass"]
+}
+
+// These are exact, where the page's own text has its spaces run together.
+fn saved_names(tab: BrowserTab) -> List<Text> {
+  text = tab.stored(:local, "coins") else panic("the coins are saved")
+  (json.decode<Saved>(text) catch _ { panic("they can be read") }).coins.map(coin => coin.name)
+}
+
+test "coins that were saved with look-alike names keep them, and their records" {
+  set_time_limit(240s)
+  names: List<Text> = ["A B", "A  B", "Moon\u{200b}"]
+  records = Map.of([Surface.glass], slab => (slab, 12_500))
+  own = names.map(name => OwnCoin { serial: name, name, design: moon.design, records })
+  tab = open_counter()
+  tab.store(:local, "coins", json.encode(Saved { coins: own }))
+  for count in [3, 4] {
+    tab.reload()
+    expect tray_names(tab).size == 6 + count and saved_names(tab)[..3] == names
+    expect ledger_rows(tab)[6..9].all(row => row.ends_with(" – 12.5 s –"))
+    if count == 3 { strike_as(tab, "Ducat") }
+  }
 }
 
 test "a design of 8,005 Hz can't be struck, and one of 7,994 Hz can" {

@@ -153,6 +153,21 @@ await test("so does a saved name that an override turns round", async (tab) => {
   assert(likeness(heads, await nameInTray(tab, 0), name) > 0.75);
 });
 
+await test("a saved name that ends in an override leaves the close-up's words alone", async (tab) => {
+  await save(tab, ["Ducat\u202e"]);
+  await tab.evaluate(`${element(`${compartment(0)} input`)}.click()`);
+  for (const key of "dx") await tab.press(key);
+  const lefts = await tab.evaluate(`{
+    const words = ${element(".loupe h2")}.lastChild, letter = new Range();
+    [..."glass"].map((_, i) => {
+      letter.setStart(words, words.length - 5 + i);
+      letter.setEnd(words, words.length - 4 + i);
+      return letter.getBoundingClientRect().left;
+    });
+  }`);
+  assert.deepEqual(lefts, lefts.toSorted((a, b) => a - b));
+});
+
 await test("Latin letters stand apart, each a twenty-first of the way round", async (tab) => {
   await save(tab, ["Ducat"]);
   const letters = stretches(unrolled(await headsInMint(tab, "Ducat")));

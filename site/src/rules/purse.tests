@@ -34,6 +34,12 @@ test "a name's characters are counted as they're seen, without the spaces at its
   expect names_in(purse_of(["Écu", "  {name} "])) == ["Écu", name]
 }
 
+test "the joiners that emoji and Persian need are struck and lettered" {
+  name = each("👨\u{200d}👩\u{200d}👧", "نیم\u{200c}سکه")
+  expect purse_of([name]).kinds().map(kind => (kind.label, kind.motto)) == [("{name}", "{name}")]
+  expect named(name).motto() == name
+}
+
 test "a seventh coin is refused, and so is one that's too shrill" {
   var full = purse_of(["A", "B", "C", "D", "E", "F"]), empty = Purse()
   expect full.strike("new", named("G")) fails Refusal.tray_full
