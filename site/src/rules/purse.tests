@@ -157,3 +157,59 @@ expect names_in(read_all(List.filled_by(8, i => saved("{i}", "{i}"))))
   == ["0", "1", "2", "3", "4", "5"]
 
 expect read_purse("[") is none
+
+// Zero-width spaces, the soft hyphen, and all that Unicode calls Bidi_Control.
+const unseen = "\u{200b}\u{2060}\u{feff}\u{ad}\u{61c}\u{200e}\u{200f}\u{202a}\u{202b}\u{202c}\u{202d}\u{202e}\u{2066}\u{2067}\u{2068}\u{2069}"
+const spaces = " \t\n\u{85}\u{a0}\u{1680}\u{2002}\u{2009}\u{200a}\u{2028}\u{202f}\u{205f}\u{3000}"
+
+const plain_names: List<Text> = [
+  "",
+  "Moon",
+  "Trial",
+  "Écu",
+  "A B",
+  "ABCDEF GHIJK",
+  "Thirteen long",
+  "דינר 25",
+  "نیم\u{200c}سکه",
+  "👨\u{200d}👩\u{200d}👧 1",
+]
+
+data Trick { at: u8, is_space: Bool, which: u8 }
+
+// The same name to the eye. Unseen characters go anywhere, and spaces at its ends or its own.
+fn disguised(name: Str, tricks: [Trick]) -> Text {
+  var parts = " {name} ".chars.map(char => "{char}").list()
+  for trick in tricks {
+    at = Int(trick.at) % parts.size
+    is_gap = parts[at].chars.any(char => char.is_space())
+    choices = (if trick.is_space and is_gap { spaces } else { unseen }).chars.list()
+    extra = choices[Int(trick.which) % choices.size]
+    parts[at] = if parts[at] == " " and extra.is_space() { "{extra}" } else { "{parts[at]}{extra}" }
+  }
+
+  parts.join("")
+}
+
+test "a name in disguise is judged, lettered and struck as the plain one" (
+  which: u8,
+  tricks: List<Trick>,
+) {
+  plain = plain_names[Int(which) % plain_names.size]
+  typed = named(disguised(plain, tricks))
+  var purse = purse_of(["Écu"])
+  refusal = purse.refusal_of(named(plain))
+  expect purse.refusal_of(typed) == refusal and typed.motto() == named(plain).motto()
+  _ = purse.strike("new", typed) catch _ {}
+  expect names_in(purse)[1..] == if refusal is none { [plain] } else { [] }
+}
+
+test "a coin that was saved in disguise keeps its name and lettering, and can't be struck again" (
+  tricks: List<Trick>,
+) {
+  name = "{unicode.trim(disguised("A B", tricks[..min(tricks.size, 8)]))}"
+  own = OwnCoin { serial: "old", name, design: moon.design }
+  purse = read_purse(json.encode(Saved { coins: [own] })) else panic("it's a list of coins")
+  expect purse.kinds().map(kind => (kind.label, kind.motto)) == [(name, name)]
+  for typed in [name, "a b"] { expect purse.refusal_of(named(typed)) == :taken_name }
+}
