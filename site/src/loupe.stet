@@ -43,8 +43,13 @@ pub view Loupe() {
   <aside class="loupe" aria-label="The last coin flicked">
     <canvas id="close-up" aria-hidden="true"></canvas>
     <div class="readings">
-      <h2 aria-live="polite">
-        {@watched.map(coin => words.describe(coin)) else "No coin to watch"}
+      <h2 aria-live="polite" aria-atomic="true">
+        if @watched is some(coin) {
+          // A saved name may hold an override, which mustn't turn the words after it round.
+          <bdi dir="ltr">{coin.kind.label}</bdi>", {words.describe(coin)}"
+        } else {
+          "No coin to watch"
+        }
       </h2>
       if @watched is some(coin) {
         <Figures coin={coin}/>

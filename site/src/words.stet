@@ -1,15 +1,15 @@
 // How the page puts the counter into words.
 import ./rules/coin { Coin }
 
-// Such as "Moon, spinning on glass" or "Tide, tails on wood".
+// Such as "spinning on glass" or "tails on wood".
 pub fn describe(coin: Coin) -> Text {
   doing = coin.showing()?.name else coin.state().name
-  "{coin.kind.label}, {doing} on {coin.surface().name}"
+  "{doing} on {coin.surface().name}"
 }
 
 pub fn describe_all(coins: [Coin]) -> Text {
   if coins.is_empty() { return "The counter is empty." }
-  coins.map(coin => "{describe(coin)}.").join(" ")
+  coins.map(coin => "{coin.kind.label}, {describe(coin)}.").join(" ")
 }
 
 pub fn seconds(milliseconds: Int) -> Text { "{milliseconds / 1000}.{milliseconds % 1000 / 100} s" }

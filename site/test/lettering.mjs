@@ -158,7 +158,8 @@ await test("a saved name that ends in an override leaves the close-up's words al
   await tab.evaluate(`${element(`${compartment(0)} input`)}.click()`);
   for (const key of "dx") await tab.press(key);
   const lefts = await tab.evaluate(`{
-    const words = ${element(".loupe h2")}.lastChild, letter = new Range();
+    const parts = [...${element(".loupe h2")}.childNodes], letter = new Range();
+    const words = parts.find((part) => part.textContent.endsWith("glass"));
     [..."glass"].map((_, i) => {
       letter.setStart(words, words.length - 5 + i);
       letter.setEnd(words, words.length - 4 + i);

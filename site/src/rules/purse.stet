@@ -3,7 +3,7 @@ import json { Json }
 import unicode
 import ./counter { Event }
 import ./currency { Design, Kind, Serial, Stock }
-import ./draft { Draft, longest_name, trial_label }
+import ./draft { Draft, longest_name, motto_of, tidied, trial_label }
 import ./surface { Surface }
 
 pub const capacity = 6
@@ -47,7 +47,7 @@ pub fn Purse.kinds(self) -> List<Kind> {
   }
 
   @coins.map(coin => {
-    motto = Draft { name: coin.name, design: coin.design }.motto()
+    motto = motto_of(coin.name)
     Kind { origin: :own(coin.serial), label: coin.name, motto, design: coin.design }
   })
 }
@@ -55,12 +55,14 @@ pub fn Purse.kinds(self) -> List<Kind> {
 pub fn Purse.strike(edit self, serial: Serial, drafted: Draft) fails Refusal {
   require not @has(serial)
 
-  spec name = unicode.trim(drafted.name)
+  spec name = tidied(drafted.name)
   claim succeeds
     == (drafted.design.is_playable()
       and old @coins.size < 6
       and is_good_name(name)
-      and every coin in old @coins { not is_same_name(coin.name, name) })
+      and every coin in old @coins {
+        not is_same_name(coin.name, name) and not is_same_name(tidied(coin.name), name)
+      })
 
   claim if fails { identical(self, old self) }
 
@@ -75,19 +77,16 @@ pub fn Purse.strike(edit self, serial: Serial, drafted: Draft) fails Refusal {
       and coin.records.is_empty()
   }
 
-  @admit(OwnCoin { serial, name: unicode.trim(drafted.name), design: drafted.design })
+  if @refusal_of(drafted) is some(why) { fail why }
+  @coins.push(OwnCoin { serial, name: tidied(drafted.name), design: drafted.design })
 }
 
-fn Purse.admit(edit self, take coin: OwnCoin) fails Refusal {
-  require not @has(coin.serial)
-
-  if @refusal(coin.name, coin.design) is some(why) { fail why }
-  @coins.push(coin)
-}
-
-// Why this couldn't be struck, if it couldn't.
+// Why this couldn't be struck, if it couldn't. A saved name may be untidy, and is taken as it
+// looks.
 pub fn Purse.refusal_of(self, drafted: Draft) -> Refusal? {
-  @refusal(unicode.trim(drafted.name), drafted.design)
+  name = tidied(drafted.name)
+  if @refusal(name, drafted.design) is some(why) { return why }
+  if @coins.any(coin => is_same_name(tidied(coin.name), name)) { :taken_name } else { none }
 }
 
 fn Purse.refusal(self, name: Str, design: Design) -> Refusal? {
@@ -141,12 +140,13 @@ pub Purse is StandIn {
   fn from_stand_in(take saved: Saved) -> Purse? { purse_with(saved.coins) }
 }
 
-// Leaves out any coin that couldn't have been struck.
+// Leaves out any coin that breaks a limit. Names aren't tidied, or two saved ones could become one.
 fn purse_with(coins: [OwnCoin]) -> Purse {
   var purse = Purse()
   for coin in coins {
-    if purse.has(coin.serial) { continue }
-    purse.admit(OwnCoin { ..coin, name: unicode.trim(coin.name) }) catch _ { continue }
+    name = unicode.trim(coin.name)
+    if purse.has(coin.serial) or purse.refusal(name, coin.design) is not none { continue }
+    purse.coins.push(OwnCoin { ..coin, name })
   }
 
   purse
