@@ -1,5 +1,7 @@
 # Reviews
 
+The bugs in both reviews below have since been fixed, and the owner has answered their questions. README.md says what holds today.
+
 ## 2027-01-08, of f177ab1
 
 One small bug was found. It loses no data, and changes no time or record.
