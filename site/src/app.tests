@@ -1,5 +1,6 @@
 import test_tabs { css, wait }
-import ./helpers { coins, listed, open_counter }
+import ./helpers { listed, open_counter }
+import ./views { coins }
 
 with test_tabs
 

@@ -1,55 +1,46 @@
 // These tests tell which face is drawn by comparing it with the tray, where every coin shows heads.
 // They read a value by comparing it with the ten digits.
 import test_tabs { BrowserTab, TestColor, css }
-import ./helpers { coins, design, listed, open_counter, pixel_of, point_over, strike_as }
+import ./helpers { design, listed, open_counter, point_over, strike_as }
 import ./rules/currency { Face, Kind, first_six }
 import ./rules/plane { Point, point, toward }
-import ./rules/samples { grandest }
-import ./rules/samples { compass }
+import ./rules/samples { compass, grandest }
+import ./views { View, close_up_view, counter_view }
 
 with test_tabs
 
-// The colors at points all over the middle of a face, whose radii are in pixels. Reversing the list
-// gives those of the face turned upside down.
-fn colors_of(tab: BrowserTab, canvas: Str, center: Point, radii: Point) -> List<TestColor> {
+// A face as it's drawn on a canvas. Its center and its radii are in pixels.
+data Disc { tab: BrowserTab, canvas: Text, center: Point, radii: Point }
+
+// A face that fills its canvas.
+fn filling(tab: BrowserTab, canvas: Str) -> Disc {
+  box = tab.bounding_box(canvas)
+  middle = point(box.width, box.height) / 2
+  Disc { tab, canvas, center: middle, radii: middle }
+}
+
+// The upper face of a coin that lies flat at the center of a view.
+fn lying_in(view: View, kind: Kind) -> Disc {
+  center = view.pixel(point(0, 0), height: kind.design.thickness())
+  radii = view.span(point(1, 1) * F64(kind.design.radius()))
+  Disc { tab: view.tab, canvas: view.canvas, center, radii }
+}
+
+// A spot is measured from the face's center, in shares of its radius.
+fn Disc.color_at(self, spot: Point) -> TestColor {
+  at = @center + spot * @radii
+  @tab.color_at(@canvas, at.x, at.y)
+}
+
+// The colors at points all over the middle of a face. Reversing the list gives those of the face
+// turned upside down.
+fn colors_of(disc: Disc) -> List<TestColor> {
   half = List.filled_by(40, i => toward(2.4 * F64(i)) * (0.28 + 0.007 * F64(i)))
-  (half + half.reversed().map(spot => -spot)).map(spot => {
-    at = center + spot * radii
-    tab.color_at(canvas, at.x, at.y)
-  })
+  (half + half.reversed().map(spot => -spot)).map(spot => disc.color_at(spot))
 }
 
 fn in_tray(tab: BrowserTab, place: Int) -> List<TestColor> {
-  filling(tab, css(".tray label:nth-of-type({place + 1}) canvas"))
-}
-
-// The colors of a face that fills its canvas.
-fn filling(tab: BrowserTab, canvas: Str) -> List<TestColor> {
-  box = tab.bounding_box(canvas)
-  middle = point(box.width, box.height) / 2
-  colors_of(tab, canvas, middle, middle)
-}
-
-// The center and the radii, in pixels, of a flat coin's face in the middle of the counter.
-fn face_on_counter(tab: BrowserTab, kind: Kind) -> (Point, Point) {
-  (x, y) = pixel_of(tab, 0, 0)
-  scale = tab.bounding_box(coins).width / 332.0
-  (
-    point(x, y - 0.6137 * kind.design.thickness() * scale),
-    point(1.0, 0.7895) * (F64(kind.design.radius()) * scale),
-  )
-}
-
-fn on_counter(tab: BrowserTab, kind: Kind) -> List<TestColor> {
-  (center, radii) = face_on_counter(tab, kind)
-  colors_of(tab, coins, center, radii)
-}
-
-fn in_close_up(tab: BrowserTab, kind: Kind) -> List<TestColor> {
-  box = tab.bounding_box(css("#close-up"))
-  scale = box.height / 60.0
-  center = point(box.width / 2.0, box.height * 0.75 - 0.8776 * kind.design.thickness() * scale)
-  colors_of(tab, css("#close-up"), center, point(1.0, 0.4794) * (F64(kind.design.radius()) * scale))
+  colors_of(filling(tab, css(".tray label:nth-of-type({place + 1}) canvas")))
 }
 
 // How much lighter each point is than the average.
@@ -100,8 +91,8 @@ test "each coin has the face that it's said to show, on the counter and in the c
   for place, kind in first_six {
     for face in Face.all {
       lay(tab, kind, face)
-      for drawn in [on_counter(tab, kind), in_close_up(tab, kind)] {
-        heads = tray[place]
+      for view in [counter_view(tab), close_up_view(tab)] {
+        (drawn, heads) = (colors_of(lying_in(view, kind)), tray[place])
         like_heads = max(likeness(drawn, heads), likeness(drawn.reversed(), heads))
         expect (like_heads > 0.6) == (face == :heads)
         gaps = tray.map(other => (tint(other) - tint(drawn)).length())
@@ -121,7 +112,8 @@ test "the mint shows the emblem and the metal that are set, and another picture 
     other = (place + 1) % 6
     tab.type("Emblem", kind.label)
     tab.type("Metal", first_six[other].design.metal.name)
-    (heads, tails) = (filling(tab, css("#mint-heads")), filling(tab, css("#mint-tails")))
+    heads = colors_of(filling(tab, css("#mint-heads")))
+    tails = colors_of(filling(tab, css("#mint-tails")))
     expect likeness(heads, tray[place]) > 0.6 and likeness(tails, tray[place]) < 0.6
     for drawn in [heads, tails] {
       gaps = tray.map(coin => (tint(coin) - tint(drawn)).length())
@@ -130,14 +122,9 @@ test "the mint shows the emblem and the metal that are set, and another picture 
   }
 }
 
-// The colors along the band where the lettering is, on a face that fills its canvas.
-fn lettering_of(tab: BrowserTab, canvas: Str) -> List<TestColor> {
-  box = tab.bounding_box(canvas)
-  middle = point(box.width, box.height) / 2
-  List.filled_by(120, i => {
-    at = middle + toward(-2.8 + 0.02 * F64(i)) * middle * 0.76
-    tab.color_at(canvas, at.x, at.y)
-  })
+// The colors along the band where the lettering is.
+fn lettering_of(disc: Disc) -> List<TestColor> {
+  List.filled_by(120, i => disc.color_at(toward(-2.8 + 0.02 * F64(i)) * 0.76))
 }
 
 test "a struck coin has its name round its heads, and is drawn with the face it's said to show" {
@@ -148,29 +135,27 @@ test "a struck coin has its name round its heads, and is drawn with the face it'
   design(tab, 50, 40, "gold", "smooth edge")
   previews = ["ÉCU D'OR", "ROD UCÉ", ""].map(name => {
     tab.type("Name", name)
-    lettering_of(tab, css("#mint-heads"))
+    lettering_of(filling(tab, css("#mint-heads")))
   })
 
   strike_as(tab, " Écu d'or ")
-  in_the_tray = lettering_of(tab, css(".tray .chosen canvas"))
+  in_the_tray = lettering_of(filling(tab, css(".tray .chosen canvas")))
   expect previews.map(preview => likeness(in_the_tray, preview) > 0.7) == [true, false, false]
 
   kind = Kind { ..grandest, label: "Écu d'or" }
   heads = in_tray(tab, 6)
   for face in Face.all {
     lay(tab, kind, face)
-    drawn = on_counter(tab, kind)
+    drawn = colors_of(lying_in(counter_view(tab), kind))
     like_heads = max(likeness(drawn, heads), likeness(drawn.reversed(), heads))
     expect (like_heads > 0.6) == (face == :heads) and tint(drawn).y < -40.0
   }
 }
 
-// The colors where a short name is, at the top of a face whose radii are in pixels.
-fn short_name_of(tab: BrowserTab, canvas: Str, center: Point, radii: Point) -> List<TestColor> {
+// The colors where a short name is, at the top of a face.
+fn short_name_of(disc: Disc) -> List<TestColor> {
   List.filled_by(120, i => {
-    spot = toward(-1.9 + 0.011 * F64(i / 2)) * (if i % 2 == 0 { 0.7 } else { 0.77 })
-    at = center + spot * radii
-    tab.color_at(canvas, at.x, at.y)
+    disc.color_at(toward(-1.9 + 0.011 * F64(i / 2)) * (if i % 2 == 0 { 0.7 } else { 0.77 }))
   })
 }
 
@@ -183,9 +168,7 @@ test "a Hebrew name is on the counter as the mint shows it, on a trial and after
   design(tab, 50, 40, "gold", "smooth edge")
   previews = ["םולש", "שלום"].map(name => {
     tab.type("Name", name)
-    box = tab.bounding_box(css("#mint-heads"))
-    middle = point(box.width, box.height) / 2
-    short_name_of(tab, css("#mint-heads"), middle, middle)
+    short_name_of(filling(tab, css("#mint-heads")))
   })
 
   for label in ["Trial", "שלום"] {
@@ -197,8 +180,8 @@ test "a Hebrew name is on the counter as the mint shows it, on a trial and after
     }
 
     lay(tab, Kind { ..grandest, label }, :heads)
-    (center, radii) = face_on_counter(tab, grandest)
-    either_way_up = [radii, -radii].map(way => short_name_of(tab, coins, center, way))
+    disc = lying_in(counter_view(tab), grandest)
+    either_way_up = [disc, Disc { ..disc, radii: -disc.radii }].map(short_name_of)
     expect previews.map(preview => either_way_up.any(drawn => likeness(drawn, preview) > 0.6))
       == [false, true]
   }
@@ -224,20 +207,12 @@ fn dots_of(digit: Int) -> List<TestColor> {
   digit_rows.flat_map(row => List.filled_by(8, x => gray(Int(row[9 * digit + x] == '#'))))
 }
 
-// The dots of a digit on a face with this center and these radii. `x` is how far it is to the right
-// of the center, and `height` how tall it is, as shares of the coin's radius.
-fn dots_drawn(
-  tab: BrowserTab,
-  canvas: Str,
-  face: (Point, Point),
-  x: F64,
-  height: F64,
-) -> List<TestColor> {
-  (center, radii) = face
+// The dots of a digit on a face. `x` is how far it is to the right of the center, and `height` how
+// tall it is, as shares of the coin's radius.
+fn dots_drawn(disc: Disc, x: F64, height: F64) -> List<TestColor> {
   lights = List.filled_by(80, i => {
     dot = point((F64(i % 8) - 3.5) * 0.0917, (F64(i / 8) - 4.5) * 0.1) * height
-    at = center + (point(x, 0) + dot) * radii
-    tab.color_at(canvas, at.x, at.y).g
+    disc.color_at(point(x, 0) + dot).g
   })
 
   // A raised digit is pale and even, so this levels the shadows and glints around it. In the mint
@@ -263,7 +238,7 @@ test "each coin's tails shows its value, and the Compass has it on each side of 
     lay(tab, kind, :tails)
     drawn = List.filled_by(value.size, i => {
       x = (F64(i) - F64(value.size - 1) / 2.0) * apart
-      dots_drawn(tab, coins, face_on_counter(tab, kind), x, height)
+      dots_drawn(lying_in(counter_view(tab), kind), x, height)
     })
 
     upright = drawn.map(dots => digit_in(dots)).join("")
@@ -277,9 +252,7 @@ test "a design's tails has its value, and with a hole it's on each side, between
   set_time_limit(240s)
   tab = open_counter()
   tab.click("Mint")
-  canvas = css("#mint-tails")
-  box = tab.bounding_box(canvas)
-  middle = point(box.width, box.height) / 2
+  tails = filling(tab, css("#mint-tails"))
   for (value, has_hole, shown) in [
     ("86", false, "86"), ("99", true, "9999"), ("25", true, "2525"),
   ] {
@@ -287,8 +260,8 @@ test "a design's tails has its value, and with a hole it's on each side, between
     height = if has_hole { 0.218 } else { 0.6 }
     tab.type("Value", value)
     if tab.is_checked("Hole") != has_hole { tab.click("Hole") }
-    digits = places.map(x => digit_in(dots_drawn(tab, canvas, (middle, middle), x, height)))
+    digits = places.map(x => digit_in(dots_drawn(tails, x, height)))
     expect digits.join("") == shown
-    expect (tab.color_at(canvas, middle.x, middle.y).a == 0) == has_hole
+    expect (tails.color_at(point(0, 0)).a == 0) == has_hole
   }
 }

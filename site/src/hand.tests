@@ -1,7 +1,8 @@
 import test_tabs { BrowserTab, wait }
 import ./helpers {
-  coins, color_over, listed, open_counter, pixel_of, point_over, press_for, states_of, tallied,
+  color_over, listed, open_counter, pixel_of, point_over, press_for, states_of, tallied,
 }
+import ./views { coins }
 
 with test_tabs
 

@@ -1,6 +1,6 @@
 import test_tabs { BrowserTab, TestColor, css, open_blank_tab, wait }
-
-pub const coins = css("#coins")
+import ./rules/plane { point }
+import ./views { coins, counter_view }
 
 // Opens the page with its first three coins at rest. Having few frames makes a long wait quick.
 pub fn open_counter() -> BrowserTab {
@@ -14,16 +14,14 @@ pub fn open_counter() -> BrowserTab {
 
 pub fn described(tab: BrowserTab) -> Text { tab.name_of(coins) }
 
-// The pixel for a place on the counter in a wide window, worked out without the page's camera.
+// The pixel for a place on the counter in a wide window.
 pub fn pixel_of(tab: BrowserTab, x: F64, y: F64) -> (F64, F64) {
-  box = tab.bounding_box(coins)
-  scale = box.width / 332.0
-  (box.width / 2.0 + x * scale, box.height / 2.0 + y * 0.7895 * scale)
+  pixel = counter_view(tab).pixel(point(x, y))
+  (pixel.x, pixel.y)
 }
 
 pub fn color_over(tab: BrowserTab, x: F64, y: F64) -> TestColor {
-  (left, top) = pixel_of(tab, x, y)
-  tab.color_at(coins, left, top)
+  counter_view(tab).color_over(point(x, y))
 }
 
 // What the page says of each coin, oldest first.

@@ -1,8 +1,9 @@
 import test_tabs { BrowserTab, css, open_blank_tab, wait }
 import ./helpers {
-  coins, color_over, complaint, design, has_no_record, listed, open_counter, point_over, press_for,
+  color_over, complaint, design, has_no_record, listed, open_counter, point_over, press_for,
   run_time, settings, states_of, tallied,
 }
+import ./views { coins }
 
 with test_tabs
 

@@ -1,5 +1,6 @@
 import test_tabs { BoundingBox, BrowserTab, css, wait }
-import ./helpers { coins, open_counter, states_of }
+import ./helpers { open_counter, states_of }
+import ./views { coins }
 
 with test_tabs
 

@@ -1,7 +1,8 @@
-import test_tabs { BrowserTab, TestColor, css, wait }
-import ./helpers { coins, color_over, open_counter, press_for }
+import test_tabs { BrowserTab, TestColor, wait }
+import ./helpers { color_over, open_counter, press_for }
 import ./rules/plane { Point, point }
 import ./rules/surface { Surface }
+import ./views { View, close_up_view, coins, counter_view }
 
 with test_tabs
 
@@ -40,76 +41,60 @@ test "where its reflection crosses onto the wood, it's no brighter than one that
 // and toward them. From 23 mm behind an edge, the third row is just behind the rail.
 const probes: List<Point> = [15.0, 19.5, 21.8, 25.0].flat_map(y => [point(-8, y), point(8, y)])
 
-// The counter is worked out here without the page's cameras. `half` is half its size as it's seen.
-data Sight { tab: BrowserTab, is_phone: Bool, half: Point, middle: Point, stretch: Point }
-
-fn open_sight(is_phone: Bool) -> Sight {
-  tab = open_counter()
-  if is_phone { tab.resize(390, 800, pixel_ratio: 3.0) }
-  wait(200ms)
-  box = tab.bounding_box(coins)
-  (frame, half) = if is_phone { (184.0, point(82, 156)) } else { (332.0, point(156, 82)) }
-  middle = point(box.width, box.height) / 2
-  Sight { tab, is_phone, half, middle, stretch: point(1.0, 0.7895) * (box.width / frame) }
-}
-
-// The rail is 3 mm high, and so hides the nearest 2.3 mm of the slabs. The close-up has no rail.
-fn Sight.slab_at(self, at: Point, has_rail: Bool) -> Surface? {
-  if at.y > @half.y - (if has_rail { 2.3 } else { 0.0 }) { return none }
-  along = if @is_phone { at.y } else { at.x }
+// The slab that's seen at a place, as the viewer has it. The rail is 3 mm high, and so hides the
+// nearest 2.3 mm of the slabs. The close-up has no rail.
+fn slab_at(at: Point, is_phone: Bool, has_rail: Bool) -> Surface? {
+  (along, front) = if is_phone { (at.y, 156.0) } else { (at.x, 82.0) }
+  if at.y > front - (if has_rail { 2.3 } else { 0.0 }) { return none }
   if along < -52.0 { :wood } else if along < 52.0 { :glass } else { :stone }
 }
 
-// Starts a lone coin rolling to the viewer's right.
-fn Sight.roll(self, coin: Str, pixel: Point) {
-  @tab.press("c")
-  @tab.click(coin)
-  @tab.point_at(coins, pixel.x, pixel.y)
-  @tab.pointer_down()
-  @tab.point_at(coins, pixel.x + 40.0, pixel.y)
-  @tab.pointer_up()
+// Starts a lone coin rolling to the viewer's right, from the center of a view of the counter.
+fn roll(view: View, coin: Str) {
+  View { tab, center, .. } = view
+  tab.press("c")
+  tab.click(coin)
+  tab.point_at(coins, center.x, center.y)
+  tab.pointer_down()
+  tab.point_at(coins, center.x + 40.0, center.y)
+  tab.pointer_up()
 }
 
 // Rolls Moons until one leans toward the viewer, which puts its foot 4 mm back and leaves the
 // counter bare in front. No time passes, so it then has the same pose wherever it is.
-fn Sight.stand_moon(self, pixel: Point) {
-  front = pixel + point(0, 4) * @stretch
+fn stand_moon(view: View) {
   for _ in 0..30 {
-    @roll("Moon", pixel)
-    if @tab.color_at(coins, front.x, front.y).a < 200 { return }
+    roll(view, "Moon")
+    if view.color_over(point(0, 4)).a < 200 { return }
   }
 
   panic("no Moon leaned forward")
 }
 
 // The silver at each probe on the counter, and then at each in the close-up.
-fn Sight.silver_near(self, pixel: Point) -> List<F64> {
-  box = @tab.bounding_box(css("#close-up"))
-  foot = point(box.width / 2.0, box.height * 0.75)
-  close_up = (css("#close-up"), foot, point(1.0, 0.4794) * (box.height / 60.0))
-  [(coins, pixel, @stretch), close_up].flat_map(((canvas, from, stretch)) => {
-    spots = probes.map(probe => from + probe * stretch)
-    spots.map(spot => silver_in(@tab.color_at(canvas, spot.x, spot.y)))
-  })
+fn silver_at_probes(view: View) -> List<F64> {
+  [view, close_up_view(view.tab)].flat_map(seen => probes.map(at => silver_in(seen.color_over(at))))
 }
 
 // How opaque a Moon's reflection is. A flat Minnow reaches no probe, so it shows what's beneath.
-fn Sight.reflection(self, at: Point) -> List<F64> {
-  pixel = @middle + at * @stretch
-  @roll("Minnow", pixel)
-  @tab.press("x")
-  bare = @silver_near(pixel)
-  @stand_moon(pixel)
-  lit = @silver_near(pixel)
+fn reflection(view: View) -> List<F64> {
+  roll(view, "Minnow")
+  view.tab.press("x")
+  bare = silver_at_probes(view)
+  stand_moon(view)
+  lit = silver_at_probes(view)
   List.filled_by(bare.size, i => (lit[i] - bare[i]) / (1.0 - bare[i]))
 }
 
 test "each part of a reflection is as its own slab makes it, in every view, and none is off them" {
   set_time_limit(240s)
   is_phone = each(false, true)
-  sight = open_sight(is_phone)
+  tab = open_counter()
+  if is_phone { tab.resize(390, 800, pixel_ratio: 3.0) }
+  wait(200ms)
+  view = counter_view(tab, is_phone: is_phone)
   along = if is_phone { point(0, 1) } else { point(1, 0) }
-  mid_slab = [-104.0, 0.0, 104.0].map(x => sight.reflection(along * x))
+  mid_slab = [-104.0, 0.0, 104.0].map(x => reflection(view.around(along * x)))
   [wood, glass, stone] = mid_slab else panic("there are three")
   for i, faintest in wood { expect 0.02 < faintest < stone[i] < glass[i] }
 
@@ -121,8 +106,8 @@ test "each part of a reflection is as its own slab makes it, in every view, and 
   }
 
   for at in places {
-    for i, opacity in sight.reflection(at) {
-      match sight.slab_at(at + probes[i % probes.size], i < probes.size) {
+    for i, opacity in reflection(view.around(at)) {
+      match slab_at(at + probes[i % probes.size], is_phone, i < probes.size) {
         some(slab) => expect opacity.is_near(mid_slab[Int(slab)][i], 0.012)
         none => expect opacity == 0.0
       }

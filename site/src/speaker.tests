@@ -1,9 +1,10 @@
-import test_tabs { BrowserTab, css, wait }
-import ./helpers { coins, color_over, design, ledger_rows, open_counter, press_for, roll_right }
+import test_tabs { BrowserTab, wait }
+import ./helpers { color_over, design, ledger_rows, open_counter, press_for, roll_right }
 import ./rules/plane { Point, point, radians, toward }
 import ./rules/surface { Surface }
 import ./sound/cue { Whir }
 import ./rules/samples { moon }
+import ./views { View, close_up_view, coins, counter_view }
 
 type QuietSpeaker {}
 
@@ -75,17 +76,6 @@ test "a trial that's out sounds and looks as it did, whatever is done in the min
   expect rim.a == 255 and rim.r <= rim.b
 }
 
-// Where a coin is drawn, worked out without the page's cameras. `center` is the pixel beneath it,
-// `scale` is pixels for each millimeter, and `squash` is how much a depth is foreshortened.
-data View { canvas: Text, center: Point, scale: F64, squash: F64 }
-
-fn close_up_view(tab: BrowserTab) -> View {
-  canvas = css("#close-up")
-  box = tab.bounding_box(canvas)
-  center = point(box.width / 2.0, box.height * 0.75)
-  View { canvas, center, scale: box.height / 60.0, squash: 0.4794 }
-}
-
 fn open_with_sol(is_phone: Bool) -> BrowserTab {
   tab = open_counter()
   if is_phone { tab.resize(390, 800, pixel_ratio: 3.0) }
@@ -95,15 +85,15 @@ fn open_with_sol(is_phone: Bool) -> BrowserTab {
   tab
 }
 
-// Nothing on a Sol is white or blue. The spark's white heart is about a millimeter across.
-fn expect_spark(tab: BrowserTab, view: View, whir: Whir) {
+// The Sol is at the view's center. Nothing on it is white or blue, and the spark's white heart is
+// about a millimeter across.
+fn expect_spark(view: View, whir: Whir) {
   reach = toward(radians(whir.contact)) * (19.0 * whir.tilt.cos())
-  at = view.center + reach * point(1.0, view.squash) * view.scale
-  heart = tab.color_at(view.canvas, at.x, at.y)
+  heart = view.color_over(reach)
   expect heart.r > 220 and heart.b > 240
   for side in [point(1, 0), point(0, 1), point(-1, 0), point(0, -1)] {
-    beside = at + side * (1.3 * view.scale)
-    glow = tab.color_at(view.canvas, beside.x, beside.y)
+    beside = view.pixel(reach) + side * (1.3 * view.scale)
+    glow = view.tab.color_at(view.canvas, beside.x, beside.y)
     expect glow.b > glow.r
   }
 }
@@ -112,9 +102,8 @@ test "each whir is at its own spark, on the counter and in the close-up, even on
   set_time_limit(120s)
   is_turned = each(false, true)
   tab = open_with_sol(is_turned)
-  box = tab.bounding_box(coins)
-  scale = box.width / if is_turned { 184.0 } else { 332.0 }
-  centers = [point(0.25, 0.3), point(0.75, 0.7)].map(share => share * point(box.width, box.height))
+  view = counter_view(tab, is_phone: is_turned)
+  centers = [point(0.25, 0.3), point(0.75, 0.7)].map(share => share * view.center * 2)
   for center in centers {
     tab.finger_down(coins, center.x, center.y)
     tab.finger_up()
@@ -125,11 +114,11 @@ test "each whir is at its own spark, on the counter and in the close-up, even on
     whirs = last_cue().whirs
     expect whirs.map(whir => whir.source.surface) == [:wood, :stone]
     for i, center in centers {
-      expect_spark(tab, View { canvas: coins, center, scale, squash: 0.7895 }, whirs[i])
-      expect whirs[i].source.pan.is_near((center.x - box.width / 2.0) / scale / 156.0, 0.01)
+      expect_spark(View { ..view, center }, whirs[i])
+      expect whirs[i].source.pan.is_near((center.x - view.center.x) / view.scale / 156.0, 0.01)
     }
 
-    expect_spark(tab, close_up_view(tab), whirs[1])
+    expect_spark(close_up_view(tab), whirs[1])
   }
 }
 
@@ -152,7 +141,7 @@ test "the close-up's spark stays at the whir as a coin spins or rolls, and a pho
       if frame == 4 { tab.resize(390, 800, pixel_ratio: 3.0) }
       wait(200ms)
       whir = last_cue().whirs.last() else panic("a coin is moving")
-      expect_spark(tab, close_up_view(tab), whir)
+      expect_spark(close_up_view(tab), whir)
     }
   }
 }

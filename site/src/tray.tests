@@ -1,12 +1,13 @@
 import json
 import test_tabs { BrowserTab, css, open_tab, wait }
 import ./helpers {
-  chosen_name, coins, complaint, design, has_no_record, ledger_rows, listed, open_counter,
-  point_over, press_for, run_time, settings, strike_as, tallied, tray_names,
+  chosen_name, complaint, design, has_no_record, ledger_rows, listed, open_counter, point_over,
+  press_for, run_time, settings, strike_as, tallied, tray_names,
 }
 import ./rules/purse { OwnCoin, Saved }
 import ./rules/samples { moon }
 import ./rules/surface { Surface }
+import ./views { coins }
 
 with test_tabs
 
