@@ -1,5 +1,5 @@
 import test_tabs { BrowserTab, css, wait }
-import ./helpers { color_over, described, listed, open_counter, states_of, tallied }
+import ./helpers { color_over, described, listed, open_counter, readout, states_of, tallied }
 
 with test_tabs
 
@@ -60,14 +60,13 @@ test "a Moon spins for 22.9 s after S, and for 27.0 s after Shift and S" {
 test "with Shift a key throws harder, but still one chosen coin on the chosen slab" {
   tab = open_counter()
   for step in ["Clear", "Tower", "Stone"] { tab.click(step) }
-  var starts = List<List<Text>>()
+  var starts = List<Text>()
   for key in ["r", "shift+r", "d", "shift+d"] {
     tab.press(key)
-    starts.push(tab.texts(css(".loupe dd"))[2..4])
+    starts.push("{readout(tab).tilt} at {readout(tab).speed}")
   }
 
-  expect starts
-    == [["79.0°", "260 mm/s"], ["79.0°", "340 mm/s"], ["36.0°", "0 mm/s"], ["40.0°", "0 mm/s"]]
+  expect starts == ["79.0° at 260 mm/s", "79.0° at 340 mm/s", "36.0° at 0 mm/s", "40.0° at 0 mm/s"]
   tab.press("c")
   for key in ["shift", "s"] { tab.key_down(key) }
   tab.key_repeat("s")

@@ -86,8 +86,13 @@ pub fn has_no_record(tab: BrowserTab) -> Bool {
   ledger_rows(tab).all(row => row.ends_with(" – – –"))
 }
 
-// How long the coin in the close-up has run.
-pub fn run_time(tab: BrowserTab) -> Text { tab.texts(css(".loupe dd"))[4] }
+// The close-up's figures, each with its unit.
+pub data Readout { laps: Text, turns: Text, tilt: Text, speed: Text, time: Text }
+
+pub fn readout(tab: BrowserTab) -> Readout {
+  [laps, turns, tilt, speed, time] = tab.texts(css(".loupe dd")) else panic("there are five")
+  Readout { laps, turns, tilt, speed, time }
+}
 
 pub fn tray_names(tab: BrowserTab) -> List<Text> { tab.texts(css(".tray strong")) }
 pub fn chosen_name(tab: BrowserTab) -> Text { tab.texts(css(".tray .chosen strong")).join(", ") }

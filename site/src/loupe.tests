@@ -1,9 +1,8 @@
 import test_tabs { BrowserTab, css, wait }
-import ./helpers { open_counter, press_for, roll_right }
+import ./helpers { Readout, open_counter, press_for, readout, roll_right }
 
 with test_tabs
 
-fn figures(tab: BrowserTab) -> List<Text> { tab.texts(css(".loupe dd")) }
 fn states(tab: BrowserTab) -> List<Text> { tab.texts(css(".loupe [aria-current=true]")) }
 
 fn chart_line(tab: BrowserTab, name: Str) -> List<(F64, F64)> {
@@ -20,10 +19,18 @@ test "the figures and the chart follow a dropped coin to its rest" {
 
   // At 40° a Moon makes √(27000 / 22 / 40) laps a second, and its face turns at 1 - cos 40° of
   // that.
-  expect figures(tab) == ["5.5 laps/s", "1.30 turns/s", "40.0°", "0 mm/s", "0.0 s"]
+  expect readout(tab) is Readout {
+    laps: "5.5 laps/s",
+    turns: "1.30 turns/s",
+    tilt: "40.0°",
+    speed: "0 mm/s",
+    time: "0.0 s",
+  }
+
   expect states(tab) == ["settling"] and tab.is_visible("Moon, settling on wood")
   wait(7s)
-  expect figures(tab)[..4] == ["0.0 laps/s", "0.00 turns/s", "0.0°", "0 mm/s"]
+  expect readout(tab)
+    is Readout { laps: "0.0 laps/s", turns: "0.00 turns/s", tilt: "0.0°", speed: "0 mm/s", .. }
   expect states(tab) == ["flat"]
 
   // On the chart 6 a second is at 50.7, 1.2 at 71.6, and anything over 30 is above 30.
@@ -32,16 +39,18 @@ test "the figures and the chart follow a dropped coin to its rest" {
   expect turns[0].1.is_near(71.6, 4.0) and turns[turns.size - 1].1 == 104.0
 
   // Working out its fall apart from this program gives 5.26 seconds.
-  expect figures(tab)[4] == "5.2 s" and tab.texts(css(".span")) == ["10 s"]
+  expect readout(tab).time == "5.2 s" and tab.texts(css(".span")) == ["10 s"]
   expect laps[laps.size - 1].0.is_near(26.0 + 240.0 * 5.2 / 10.0, 5.0)
 }
 
 test "exactly one state is marked, for the coin that was flicked last" {
   tab = open_counter()
   tab.click("Spin")
-  expect states(tab) == ["spinning"] and figures(tab)[2..4] == ["90.0°", "18 mm/s"]
+  expect states(tab) == ["spinning"]
+  expect readout(tab) is Readout { tilt: "90.0°", speed: "18 mm/s", .. }
   tab.click("Roll")
-  expect states(tab) == ["rolling"] and figures(tab)[2..4] == ["79.0°", "260 mm/s"]
+  expect states(tab) == ["rolling"]
+  expect readout(tab) is Readout { tilt: "79.0°", speed: "260 mm/s", .. }
   tab.click("Clear")
   expect states(tab).is_empty() and tab.is_visible("No coin to watch")
 }
@@ -54,7 +63,8 @@ test "the close-up shows the speed of a coin that's hit, and the state that it w
   wait(200ms)
 
   // It set off at 170 mm/s, and loses 0.3% in each of 199 milliseconds.
-  expect figures(tab)[3..] == ["93 mm/s", "0.2 s"] and states(tab) == ["settling"]
+  expect readout(tab) is Readout { speed: "93 mm/s", time: "0.2 s", .. }
+  expect states(tab) == ["settling"]
 }
 
 test "slow motion runs at a fifth of the pace, and a hidden tab pauses" {
@@ -62,10 +72,10 @@ test "slow motion runs at a fifth of the pace, and a hidden tab pauses" {
   tab.click("Slow motion")
   tab.click("Spin")
   wait(3200ms)
-  expect figures(tab)[4] == "0.6 s"
+  expect readout(tab).time == "0.6 s"
   tab.hide()
   wait(1h)
   tab.show()
   wait(400ms)
-  expect figures(tab)[4] == "0.7 s"
+  expect readout(tab).time == "0.7 s"
 }

@@ -1,7 +1,7 @@
 import test_tabs { BrowserTab, css, open_blank_tab, wait }
 import ./helpers {
   color_over, complaint, design, has_no_record, listed, open_counter, point_over, press_for,
-  run_time, settings, states_of, tallied,
+  readout, settings, states_of, tallied,
 }
 import ./views { coins }
 
@@ -70,7 +70,7 @@ test "a trial of the Moon's design runs as a Moon does, counts in the tally and 
   tab.press("s")
   expect tab.texts(css(".loupe h2")) == ["Trial, spinning on glass"]
   wait(24s)
-  expect run_time(tab) == "22.9 s" and tallied(tab) == 1 and has_no_record(tab)
+  expect readout(tab).time == "22.9 s" and tallied(tab) == 1 and has_no_record(tab)
 }
 
 test "one setting at a time changes the pitch and the run, and the keys work from each of them" {
@@ -90,7 +90,7 @@ test "one setting at a time changes the pitch and the run, and the keys work fro
   tab.press_in(field, "s")
   expect settings(tab) == before and before.ends_with(pitch)
   wait(24s)
-  expect run_time(tab) == time
+  expect readout(tab).time == time
 }
 
 test "a trial that's out stays as it was thrown, and is the same coin when it's picked up" {
@@ -101,13 +101,13 @@ test "a trial that's out stays as it was thrown, and is the same coin when it's 
 
   // By then its caption has faded too.
   wait(26s)
-  expect run_time(tab) == "22.9 s"
+  expect readout(tab).time == "22.9 s"
 
   // From 40°, a coin of 44 mm makes 5.5 laps a second, and one of 20 mm makes 8.2.
   [x, y] = spot_on_glass(tab) else panic("a place has two numbers")
   press_for(tab, x, y, 0ms)
   expect listed(tab) == ["Trial, settling on glass"]
-  expect tab.texts(css(".loupe dd"))[0] == "5.5 laps/s"
+  expect readout(tab).laps == "5.5 laps/s"
 
   for step in ["Clear", "Wood"] { tab.click(step) }
   tab.press("s")
@@ -120,7 +120,7 @@ test "a trial that's out stays as it was thrown, and is the same coin when it's 
     wait(200ms)
   }
 
-  expect states == ["spinning", "settling", "flat"] and run_time(tab) == "2.7 s"
+  expect states == ["spinning", "settling", "flat"] and readout(tab).time == "2.7 s"
 }
 
 // A place that's covered by the one coin on the glass, which has wandered a little as it spun.
@@ -138,7 +138,7 @@ test "a trial under a finger stays as it was taken, even once the mint is closed
   tab.press_in("Close the mint", "enter")
   tab.pointer_up()
   expect listed(tab) == ["Trial, settling on glass"]
-  expect tab.texts(css(".loupe dd"))[0] == "6.7 laps/s"
+  expect readout(tab).laps == "6.7 laps/s"
   tab.press("s")
   expect listed(tab)[1..] == ["Moon, spinning on glass"]
 }

@@ -2,7 +2,7 @@ import json
 import test_tabs { BrowserTab, css, open_tab, wait }
 import ./helpers {
   chosen_name, complaint, design, has_no_record, ledger_rows, listed, open_counter, point_over,
-  press_for, run_time, settings, strike_as, tallied, tray_names,
+  press_for, readout, settings, strike_as, tallied, tray_names,
 }
 import ./rules/purse { OwnCoin, Saved }
 import ./rules/samples { moon }
@@ -278,7 +278,7 @@ test "a melted coin's piece runs on and is tallied, but sets no record for its t
   strike_as(tab, "Twin")
   expect listed(tab) == ["Twin, spinning on glass"]
   wait(28s)
-  expect run_time(tab) == "27.0 s" and tallied(tab) == 2
+  expect readout(tab).time == "27.0 s" and tallied(tab) == 2
   expect ledger_rows(tab).size == 7 and has_no_record(tab)
 }
 

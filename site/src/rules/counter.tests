@@ -2,7 +2,7 @@ import math { pi }
 import ./currency { Face, Kind }
 import ./motion { Percent, Throw, Turn }
 import ./plane { toward }
-import ./samples { grandest, moon, tide }
+import ./samples { counter_with, grandest, moon, tide }
 
 fn drop_at(x: F64, y: F64, kind: Kind = tide) -> Flick {
   Flick { kind, place: point(x, y), throw: :drop, strength: 0 }
@@ -10,13 +10,6 @@ fn drop_at(x: F64, y: F64, kind: Kind = tide) -> Flick {
 
 fn roll_right_from(x: F64) -> Flick {
   Flick { kind: moon, place: point(x, 0), throw: :roll, strength: 100 }
-}
-
-fn counter_with(flicks: [Flick]) -> Counter {
-  var counter = Counter()
-  for flick in flicks { _ = counter.flick(flick) }
-  _ = counter.take_events()
-  counter
 }
 
 fn causes(edit counter: Counter) -> List<Cause> { counter.take_events().map(event => event.cause) }

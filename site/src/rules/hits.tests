@@ -6,7 +6,7 @@ import ./currency { Kind }
 import ./ledger { Ledger }
 import ./motion { Percent, Throw, Turn }
 import ./plane { Point, angle_of, point, toward }
-import ./samples { assorted, minnow, moon, tide }
+import ./samples { assorted, counter_with, minnow, moon, tide }
 import ./surface { Surface }
 
 // A tap drops a coin at full strength.
@@ -15,13 +15,6 @@ fn tapped(x: F64, kind: Kind = moon) -> Flick {
 }
 
 const spun = Flick { kind: moon, place: point(0, 0), throw: :spin, strength: 60 }
-
-fn counter_after(ticks: Size, flicks: [Flick]) -> Counter {
-  var counter = Counter()
-  for flick in flicks { _ = counter.flick(flick) }
-  counter.advance(ticks)
-  counter
-}
 
 fn speed_of(coin: Coin) -> F64 { coin.motion.millimeters_a_second() }
 
@@ -54,17 +47,17 @@ fn ledger_of(edit counter: Counter) -> Ledger {
 }
 
 test "a settling Moon skids 50 mm from a roller of any size, and runs as long as it would have" {
-  var counter = counter_after(1000, [tapped(-30)])
+  var counter = counter_with([tapped(-30)], after: 1000)
   _ = roll_in(edit counter, kind: each(assorted), turn: each(Turn.all))
   expect speed_of(counter.coins[0]).is_near(150.0, 0.5) and counter.coins[0].state() == :settling
   counter.advance(10_000)
   expect_near(counter.coins[0].place, 20)
   expect counter.coins[0].age / 100 == 95
-  expect counter.coins[0].age == counter_after(10_000, [tapped(-30)]).coins[0].age
+  expect counter.coins[0].age == counter_with([tapped(-30)], after: 10_000).coins[0].age
 }
 
 test "a skid crosses a seam, and the record is for the slab where it ends" {
-  var counter = counter_after(1000, [tapped(20)])
+  var counter = counter_with([tapped(20)], after: 1000)
   _ = roll_in(edit counter, strength: 100)
   expect speed_of(counter.coins[0]).is_near(170.0, 0.5) and counter.coins[0].surface() == :glass
   counter.advance(10_000)
@@ -76,7 +69,7 @@ test "a skid crosses a seam, and the record is for the slab where it ends" {
 
 test "a skidding coin bounces off a rail, and skids back" {
   // The right rail is at 156 mm, and a Moon's rim is 22 mm from its center.
-  var counter = counter_after(1000, [tapped(114)])
+  var counter = counter_with([tapped(114)], after: 1000)
   _ = roll_in(edit counter)
   while toward(counter.coins[0].heading).x > 0.0 { counter.advance(1) }
   expect counter.take_events().map(event => event.cause) is [:hit_rail(impact)]
@@ -88,7 +81,7 @@ test "a skidding coin bounces off a rail, and skids back" {
 }
 
 test "a glancing hit sends a coin along the line between their centers, and more slowly" {
-  var counter = counter_after(1000, [tapped(0)])
+  var counter = counter_with([tapped(0)], after: 1000)
   _ = roll_in(edit counter, slant: each(-60.0, 60.0), turn: each(Turn.all))
   expect 68.0 <= speed_of(counter.coins[0]) <= 82.0
   counter.advance(10_000)
@@ -96,9 +89,9 @@ test "a glancing hit sends a coin along the line between their centers, and more
 }
 
 test "a spinning coin that's hit keeps its tilt and its laps, and wanders and slows as any does" {
-  var counter = counter_after(5000, [spun])
+  var counter = counter_with([spun], after: 5000)
   _ = roll_in(edit counter, strength: 0, slant: each(-65.0, 65.0), turn: each(Turn.all))
-  (hit, missed) = (copy counter.coins[0], counter_after(5001, [spun]).coins[0])
+  (hit, missed) = (copy counter.coins[0], counter_with([spun], after: 5001).coins[0])
   expect 26.0 <= speed_of(hit) <= 33.0 and hit.heading.abs() < 0.05
   expect (hit.motion.tilt, hit.motion.whirl) == (missed.motion.tilt, missed.motion.whirl)
 
@@ -115,14 +108,14 @@ test "a spinning coin that's hit keeps its tilt and its laps, and wanders and sl
 }
 
 test "a spinning coin that's hit hard sets off as fast as it can without rolling" {
-  var counter = counter_after(5000, [spun])
+  var counter = counter_with([spun], after: 5000)
   _ = roll_in(edit counter, strength: each(0, 100))
   expect counter.coins[0].state() == :spinning and counter.coins[0].motion.speed == 39_999
   expect counter.coins[0].heading.abs() < 0.05
 }
 
 test "a slap stops a skid where it is, and it's tallied but sets no record" {
-  var counter = counter_after(1000, [tapped(-30)])
+  var counter = counter_with([tapped(-30)], after: 1000)
   _ = roll_in(edit counter)
   counter.advance(100)
   counter.slap(0)
@@ -134,7 +127,7 @@ test "a slap stops a skid where it is, and it's tallied but sets no record" {
 }
 
 test "a skidding coin bounces off a settling one, and hands on no speed" {
-  var counter = counter_after(1000, [tapped(-30), tapped(16, kind: tide)])
+  var counter = counter_with([tapped(-30), tapped(16, kind: tide)], after: 1000)
   _ = roll_in(edit counter)
   counter.advance(10_000)
 
@@ -144,7 +137,7 @@ test "a skidding coin bounces off a settling one, and hands on no speed" {
 }
 
 test "a flat coin grips the counter" {
-  var counter = counter_after(10_000, [tapped(0, kind: minnow)])
+  var counter = counter_with([tapped(0, kind: minnow)], after: 10_000)
   _ = roll_in(edit counter, kind: moon, strength: 100)
   counter.advance(10_000)
   expect counter.coins[0].place.length() < 1.0
@@ -152,7 +145,8 @@ test "a flat coin grips the counter" {
 
 test "the roller bounces off a coin that it hits just as it does off a flat one" {
   (slant, turn) = (each(0.0, 45.0, -80.0), each(Turn.all))
-  var settling = counter_after(1000, [tapped(0)]), flat = counter_after(10_000, [tapped(0)])
+  var settling = counter_with([tapped(0)], after: 1000)
+  var flat = counter_with([tapped(0)], after: 10_000)
   roller = roll_in(edit settling, slant: slant, turn: turn)
   twin = roll_in(edit flat, slant: slant, turn: turn)
   expect (roller.motion, roller.place, roller.heading) == (twin.motion, twin.place, twin.heading)
@@ -161,12 +155,12 @@ test "the roller bounces off a coin that it hits just as it does off a flat one"
 
 test "a coin is hit whether it was flicked before the roller or after it" {
   roll = Flick { kind: minnow, place: point(-33, 0), throw: :roll, strength: 80 }
-  expect speed_of(counter_after(1, [roll, tapped(0)]).coins[1]).is_near(150.0, 0.5)
+  expect speed_of(counter_with([roll, tapped(0)], after: 1).coins[1]).is_near(150.0, 0.5)
 }
 
 test "two rolling coins only bounce" {
   slow = Flick { kind: moon, place: point(0, 0), throw: :roll, strength: 0, heading: pi / 2.0 }
-  var counter = counter_after(0, [slow])
+  var counter = counter_with([slow])
   roller = roll_in(edit counter, strength: 100)
   expect speed_of(counter.coins[0]) < 140.0 and speed_of(roller).is_near(255.0, 2.0)
   expect toward(counter.coins[0].heading).y > 0.9
@@ -175,7 +169,7 @@ test "two rolling coins only bounce" {
 // The Moon has come back off the rail at 112 mm/s, and would leave a head-on bounce at 84.
 test "a second hit replaces a coin's speed only if it's more than the coin had before the knock" {
   (strength, expected) = each((0, 84.0), (30, 84.0), (50, 120.0))
-  var counter = counter_after(1000, [tapped(133.5)])
+  var counter = counter_with([tapped(133.5)], after: 1000)
   _ = roll_in(edit counter)
   counter.advance(4)
   expect toward(counter.coins[0].heading).x < -0.99
@@ -186,7 +180,7 @@ test "a second hit replaces a coin's speed only if it's more than the coin had b
 
 test "a roller that's leaving hands on nothing, though it overlaps" {
   leaving = Flick { kind: minnow, place: point(-20, 0), throw: :roll, strength: 100, heading: pi }
-  expect counter_after(1, [tapped(0), leaving]).coins[0].motion.speed == 0
+  expect counter_with([tapped(0), leaving], after: 1).coins[0].motion.speed == 0
 }
 
 test "on its own slab a coin that's hit leans, wobbles and ends just as one that's missed" (
@@ -201,7 +195,7 @@ test "on its own slab a coin that's hit leans, wobbles and ends just as one that
   set_time_limit(120s)
   throw = if is_spun { Throw.spin } else { Throw.drop }
   flick = Flick { kind, place: point(if is_spun { 0 } else { -30 }, 0), throw, strength: 0, turn }
-  var missed = counter_after(10 * Int(wait), [flick]), hit = copy missed
+  var missed = counter_with([flick], after: 10 * Int(wait)), hit = copy missed
   _ = roll_in(edit hit, kind: roller, strength: strength, slant: F64(slant) / 2.0)
   missed.advance(1)
   loop {
@@ -236,7 +230,7 @@ fn rates_of(coin: Coin) -> Text {
 }
 
 test "a rolled Moon that's hit as it settles keeps its face's turns and its clicks" {
-  var counter = counter_after(4500, [bowled])
+  var counter = counter_with([bowled], after: 4500)
   expect counter.coins[0].state() == :settling and speed_of(counter.coins[0]).is_near(63.0, 0.5)
   _ = roll_in(edit counter, strength: 100)
   expect speed_of(counter.coins[0]).is_near(170.0, 0.5)
@@ -253,9 +247,9 @@ test "a hit leaves a dropped coin's face as it was, but a spinning one's rim gri
     (Flick { ..tapped(0), strength: 60 }, 1000, "0.69", "0.69"),
     (Flick { ..spun, kind: minnow }, 5000, "2.20", "1.67"),
   )
-  var counter = counter_after(wait, [flick])
+  var counter = counter_with([flick], after: wait)
   _ = roll_in(edit counter, strength: 100)
-  expect counter_after(wait + 1, [flick]).coins[0].face_rate().to_fixed(2) == missed
+  expect counter_with([flick], after: wait + 1).coins[0].face_rate().to_fixed(2) == missed
   expect counter.coins[0].face_rate().to_fixed(2) == hit
 }
 
@@ -288,7 +282,7 @@ fn will_share_a_slab(one: Coin, other: Coin) -> Bool {
 // The twin isn't on any counter, so it meets no coin and no rail. The rollers stay, and may hit
 // again or lie in the way.
 fn expect_to_turn_as_if_missed(flick: Flick, wait: Size, first: Knock, later: [Knock]) {
-  var counter = counter_after(0, [flick])
+  var counter = counter_with([flick])
   while counter.coins[0].state() != :settling { counter.advance(1) }
   counter.advance(wait)
   var twin = copy counter.coins[0]
@@ -336,7 +330,7 @@ test "a coin that meets no other ends when, where and how it always has" {
     (Throw.spin, 10_633, point(-62.174, 21.160), 646.085),
   )
   flick = Flick { kind: moon, place: point(-60, 10), throw, strength: 70, heading: 0.5 }
-  coin = counter_after(11_000, [flick]).coins[0]
+  coin = counter_with([flick], after: 11_000).coins[0]
   expect coin.age == age
     and (coin.place - end).length() < 0.01
     and coin.rolled.is_near(rolled, 0.01)

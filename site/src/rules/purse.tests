@@ -1,6 +1,4 @@
-import ./coin { Coin, Flick }
-import ./counter { Cause }
-import ./samples { design_of, moon }
+import ./samples { design_of, ending, moon }
 
 fn named(name: Str) -> Draft { Draft { name, design: moon.design } }
 
@@ -49,12 +47,6 @@ test "a seventh coin is refused, and so is one that's too shrill" {
 
 expect purse_of([" Écu d'or "]).kinds()
   == [Kind { origin: :own("0"), label: "Écu d'or", motto: "ÉCU D'OR", design: moon.design }]
-
-fn ending(cause: Cause, kind: Kind, surface: Surface, age: Int) -> Event {
-  var coin = Coin(0, Flick { kind, place: surface.center(), throw: :drop, strength: 0 })
-  for _ in 0..age { coin.tick() }
-  Event { cause, coin }
-}
 
 fn records_in(purse: Purse) -> List<List<Int>> {
   purse.coins.map(coin => Surface.all.map(surface => coin.records.get(surface) else 0))

@@ -1,5 +1,8 @@
-// Coins for the tests to throw.
-import ./currency { Design, Diameter, Edge, Gauge, Kind, Metal, Stock, first_six }
+// Coins for the tests to throw, and counters and events that are made from them.
+import ./coin { Coin, Flick }
+import ./counter { Cause, Counter, Event }
+import ./currency { Design, Diameter, Edge, Face, Gauge, Kind, Metal, Stock, first_six }
+import ./surface { Surface }
 
 pub const minnow: Kind = Stock.minnow.kind()
 pub const tide: Kind = Stock.tide.kind()
@@ -24,3 +27,19 @@ pub const deepest: Kind = trial_of(design_of(50, 12, :gold, :scalloped))
 pub const stoutest: Kind = trial_of(design_of(20, 30, :gold, :reeded))
 
 pub const assorted: List<Kind> = first_six + [briefest, grandest, shrillest, deepest, stoutest]
+
+// A counter this many milliseconds after these flicks, whose own events have been taken.
+pub fn counter_with(flicks: [Flick], after: Size = 0) -> Counter {
+  var counter = Counter()
+  for flick in flicks { _ = counter.flick(flick) }
+  _ = counter.take_events()
+  counter.advance(after)
+  counter
+}
+
+// An event for a coin that was dropped in the middle of a slab, `age` milliseconds earlier.
+pub fn ending(cause: Cause, kind: Kind, surface: Surface, age: Int, top: Face = :heads) -> Event {
+  var coin = Coin(0, Flick { kind, place: surface.center(), throw: :drop, strength: 0, top })
+  for _ in 0..age { coin.tick() }
+  Event { cause, coin }
+}
