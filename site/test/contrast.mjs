@@ -1,8 +1,8 @@
 #!/usr/bin/env node
 // Looks at the built page with forced colors, as in a high-contrast theme.
 import assert from "node:assert/strict";
-import { waitFor } from "./support/listen.mjs";
-import { element, screenPicture, test } from "./support/look.mjs";
+import { screenPicture, test } from "./support/look.mjs";
+import { element, waitFor } from "./support/page.mjs";
 
 const compartments = [1, 2, 3, 4, 5, 6].map((place) => `.tray label:nth-of-type(${place})`);
 const states = [1, 2, 3, 4].map((place) => `.loupe li:nth-child(${place})`);

@@ -1,12 +1,13 @@
 #!/usr/bin/env node
 // Listens to what a fresh page plays as its sound starts.
 import assert from "node:assert/strict";
-import { readFile } from "node:fs/promises";
 import {
-  hear, isSilent, loudness, moonPitch, pointOnCounter, samplesSoFar, soundSince, test, waitFor,
+  beginCall, endCall, hear, isSilent, loudness, moonPitch, pointOnCounter, samplesSoFar, soundSince,
+  test,
 } from "./support/listen.mjs";
+import { pageScript, reload, waitFor } from "./support/page.mjs";
 
-const starter = await readFile(new URL("support/starter.js", import.meta.url), "utf8");
+const starter = await pageScript("starter.js");
 
 // How hard a Moon is struck at one sample, which is how far its four tones change between the 5 ms
 // before that and the 5 ms after.
@@ -112,9 +113,9 @@ await test("a ring is dropped if its coin is cleared, slapped or muted before th
 await test("nothing that the opening coins did before the first key is heard", async (tab) => {
   const features = [{ name: "prefers-reduced-motion", value: "no-preference" }];
   await tab.send("Emulation.setEmulatedMedia", { features });
-  await tab.send("Page.reload");
-  const hasKnocked = `/Tide, (settling|heads).*Moon, (spinning|settling)/.test(window.coins?.ariaLabel)`;
-  await waitFor("the Tide to end its roll", () => tab.evaluate(hasKnocked).catch(() => false));
+  await reload(tab);
+  const hasKnocked = `/Tide, (settling|heads).*Moon, (spinning|settling)/.test(coins.ariaLabel)`;
+  await waitFor("the Tide to end its roll", () => tab.evaluate(hasKnocked));
   await holdBack(tab, "device");
   await tab.press("x");
   await startAfter(tab, 100);
@@ -126,10 +127,10 @@ await test("a flick during a call has no ring afterward, even just after the sta
   await tab.press("q");
   await startAfter(tab, 100);
   await expectSilence(tab);
-  await tab.evaluate("ear.context.resume = () => Promise.reject(new Error()); ear.context.suspend()");
+  await beginCall(tab);
   await tab.press("s");
   await tab.frames(6);
-  await tab.evaluate("delete ear.context.resume");
+  await endCall(tab);
   await tab.press("q");
   await expectRings(tab, []);
 });

@@ -2,7 +2,8 @@
 // Reads the name round a coin's heads, by unrolling it and comparing it with the name in the tray,
 // which the browser lays out. Lengths are on a coin whose radius is 100.
 import assert from "node:assert/strict";
-import { canvasPicture, element, reload, screenPicture, test } from "./support/look.mjs";
+import { canvasPicture, screenPicture, test } from "./support/look.mjs";
+import { element, saveCoins } from "./support/page.mjs";
 
 // The lettering's room is between the beads and the rim, and this many radians each way from the
 // top. The stars begin at 2.7.
@@ -59,12 +60,6 @@ function likeness(one, other, name) {
   return dot(a, b) / Math.sqrt(dot(a, a) * dot(b, b));
 }
 
-async function save(tab, names) {
-  const coins = names.map((name, serial) => ({ serial: `${serial}`, name, design }));
-  await tab.evaluate(`localStorage.setItem("coins", ${JSON.stringify(JSON.stringify({ coins }))})`);
-  await reload(tab);
-}
-
 const compartment = (place) => `.tray label:nth-of-type(${7 + place})`;
 
 // The name as the tray has it, but large, in capitals and in the coin's own font.
@@ -102,7 +97,7 @@ function isClear(face, nameless) {
 }
 
 async function expectToReadAsInTray(tab, names) {
-  await save(tab, names);
+  await saveCoins(tab, names, design);
   const nameless = await headsInMint(tab, "");
   for (const [place, name] of names.entries()) {
     const written = await nameInTray(tab, place);
@@ -148,13 +143,13 @@ await test("so does any name that's read from the right, whatever it's mixed wit
 
 await test("so does a saved name that an override turns round", async (tab) => {
   const name = "Du\u202ecat";
-  await save(tab, [name]);
+  await saveCoins(tab, [name], design);
   const heads = unrolled(await canvasPicture(tab, `${compartment(0)} canvas`));
   assert(likeness(heads, await nameInTray(tab, 0), name) > 0.75);
 });
 
 await test("a saved name that ends in an override leaves the close-up's words alone", async (tab) => {
-  await save(tab, ["Ducat\u202e"]);
+  await saveCoins(tab, ["Ducat\u202e"], design);
   await tab.evaluate(`${element(`${compartment(0)} input`)}.click()`);
   for (const key of "dx") await tab.press(key);
   const lefts = await tab.evaluate(`{
@@ -170,7 +165,7 @@ await test("a saved name that ends in an override leaves the close-up's words al
 });
 
 await test("Latin letters stand apart, each a twenty-first of the way round", async (tab) => {
-  await save(tab, ["Ducat"]);
+  await saveCoins(tab, ["Ducat"], design);
   const letters = stretches(unrolled(await headsInMint(tab, "Ducat")));
   const steps = letters.map(([from, to]) => (((from + to) / 300 - reach) * 21) / (2 * Math.PI));
   assert.equal(steps.length, 5);

@@ -1,7 +1,8 @@
 #!/usr/bin/env node
 // Listens to the built page with a tray full of the largest coins that a visitor can strike.
 import assert from "node:assert/strict";
-import { hear, loudness, moonPitch, strengthAt, test, waitFor } from "./support/listen.mjs";
+import { hear, loudness, moonPitch, strengthAt, test } from "./support/listen.mjs";
+import { saveCoins, waitFor } from "./support/page.mjs";
 
 // In hertz. It's 0.253 × 0.004 × 3500 / 0.025² / 2.
 const ownPitch = 2833.6;
@@ -9,14 +10,12 @@ const ownPitch = 2833.6;
 const design = {
   diameter: 50, gauge: 40, metal: "bronze", edge: "milled", emblem: "sol", has_hole: true, value: 99,
 };
-const own = [..."ABCDEF"].map((serial) => ({ serial, name: "É".repeat(11) + serial, design }));
+const names = [..."ABCDEF"].map((letter) => "É".repeat(11) + letter);
 
 await test("a saved coin whirs at its own pitch, and twelve of them don't clip", async (tab) => {
-  const saved = JSON.stringify(JSON.stringify({ coins: own }));
-  await tab.evaluate(`localStorage.setItem("coins", ${saved})`);
-  await tab.send("Page.reload");
+  await saveCoins(tab, names, design);
   const choices = `document.querySelectorAll(".tray input")`;
-  await waitFor("the tray", () => tab.evaluate(`${choices}.length === 12`).catch(() => false));
+  assert.equal(await tab.evaluate(`${choices}.length`), 12);
   await tab.evaluate(`${choices}[11].click()`);
   for (const key of "cs") await tab.press(key);
   await hear(tab, "its whir", (sound) => {
@@ -24,7 +23,7 @@ await test("a saved coin whirs at its own pitch, and twelve of them don't clip",
   });
 
   for (const key of "c" + "s".repeat(12)) await tab.press(key);
-  const count = `coins.ariaLabel.split("${own[5].name}, ").length - 1`;
+  const count = `coins.ariaLabel.split("${names[5]}, ").length - 1`;
   await waitFor("twelve coins", async () => (await tab.evaluate(count)) === 12);
   const { left, right } = await hear(tab, "twelve coins", ({ left }) => loudness(left) > 0.02);
   assert([...left, ...right].every((sample) => Math.abs(sample) < 1));

@@ -3,24 +3,24 @@
 import assert from "node:assert/strict";
 import { setTimeout as sleep } from "node:timers/promises";
 import {
-  hear, hearWhir, isMoving, isSilent, loudness, pointOnCounter, samplesSoFar, soundSince, strengthAt,
-  test, waitFor,
+  beginCall, endCall, hear, hearWhir, isMoving, isSilent, loudness, pointOnCounter, samplesSoFar,
+  soundSince, strengthAt, test,
 } from "./support/listen.mjs";
+import { waitFor } from "./support/page.mjs";
 
 // In hertz.
 const fingerPitch = 110;
 
-// Presses these keys while the browser holds the sound back, as a phone does during a call. Returns
-// the first half second that's heard afterward.
+// Presses these keys during a call, and returns the first half second that's heard afterward.
 async function hearAfterCall(tab, keys) {
-  await tab.evaluate("ear.context.resume = () => Promise.reject(new Error()); ear.context.suspend()");
+  await beginCall(tab);
   for (const key of keys) {
     await tab.press(key);
     await tab.frames(6);
   }
   await sleep(300);
   const start = await samplesSoFar(tab);
-  await tab.evaluate("delete ear.context.resume");
+  await endCall(tab);
   await tab.press("q");
   await waitFor("the audio thread", async () => (await samplesSoFar(tab)) >= start + 24_000);
   return soundSince(tab, start);
@@ -76,10 +76,7 @@ await test("nothing that ended during a call is heard after it, and the whir com
 await test("no flick or slap is heard later, even if the sound is back by the next frame", async (tab) => {
   const outages = {
     "switched off": [() => tab.press("m"), () => tab.press("m")],
-    suspended: [
-      () => tab.evaluate("ear.context.resume = () => Promise.reject(new Error()); ear.context.suspend()"),
-      () => tab.evaluate("delete ear.context.resume; ear.context.resume()"),
-    ],
+    suspended: [() => beginCall(tab), () => endCall(tab).then(() => tab.evaluate("ear.context.resume()"))],
   };
   for (const [outage, [begin, end]] of Object.entries(outages)) {
     for (const keys of ["x", "sx"]) {

@@ -1,11 +1,9 @@
 // Plays the built page, and listens to what its audio thread sends to the speakers. It runs in real
 // time, so each check waits for its sound, and a busy machine only makes it slower.
 import assert from "node:assert/strict";
-import { readFile } from "node:fs/promises";
-import { setTimeout as sleep } from "node:timers/promises";
-import { withTab } from "./browser.mjs";
+import { pageScript, testerWith, waitFor } from "./page.mjs";
 
-const ear = await readFile(new URL("ear.js", import.meta.url), "utf8");
+export const test = testerWith(await pageScript("ear.js"));
 
 // In hertz. The Moon's is 0.253 × 0.0032 × 2680 / 0.022² / 2.
 export const moonPitch = 2241.5;
@@ -37,15 +35,6 @@ export function isSilent({ left, right }) {
 function isMoon(sound) {
   const outOfTune = Math.max(...[0.919, 1.088].map((ratio) => strengthAt(sound, ratio * moonPitch)));
   return loudness(sound.left) > 0.005 && strengthAt(sound, moonPitch) > 1.5 * outOfTune;
-}
-
-// Returns the first answer of `ask` that isn't false.
-export async function waitFor(what, ask) {
-  for (const deadline = Date.now() + 40_000; Date.now() < deadline; await sleep(50)) {
-    const answer = await ask();
-    if (answer) return answer;
-  }
-  assert.fail(`gave up waiting for ${what}`);
 }
 
 export const samplesSoFar = (tab) => tab.evaluate("ear.left.length");
@@ -85,10 +74,9 @@ export async function pointOnCounter(tab, across, down) {
   return { x: box.x + across * box.width, y: box.y + down * box.height };
 }
 
-export async function test(title, steps) {
-  await withTab(ear, async (tab) => {
-    await waitFor("the counter to be drawn", () => tab.evaluate("window.coins?.width > 300"));
-    await steps(tab);
-  });
-  console.log(`ok: ${title}`);
-}
+// During a call a phone suspends the sound, and refuses to resume it.
+export const beginCall = (tab) =>
+  tab.evaluate("ear.context.resume = () => Promise.reject(new Error()); ear.context.suspend()");
+
+// The sound then stays suspended until something wakes it.
+export const endCall = (tab) => tab.evaluate("delete ear.context.resume");
