@@ -1,5 +1,7 @@
+import json
 import test_tabs { BrowserTab, TestColor, css, open_blank_tab, wait }
 import ./rules/plane { point }
+import ./rules/purse { Saved }
 import ./views { coins, counter_view }
 
 // Opens the page with its first three coins at rest. Having few frames makes a long wait quick.
@@ -102,4 +104,15 @@ pub fn strike_as(tab: BrowserTab, name: Str) {
   if tab.is_enabled("Mint") { tab.click("Mint") }
   tab.type("Name", name)
   tab.click("Strike")
+}
+
+pub fn melt_chosen(tab: BrowserTab) {
+  for step in ["Melt", "Melt it"] { tab.click(step) }
+}
+
+// The names of the saved coins. These are exact, where the page's own text has its spaces run
+// together.
+pub fn saved_names(tab: BrowserTab) -> List<Text> {
+  text = tab.stored(:local, "coins") else panic("the coins are saved")
+  (json.decode<Saved>(text) catch _ { panic("they can be read") }).coins.map(coin => coin.name)
 }
