@@ -1,5 +1,5 @@
 import test_tabs { css, open_tab, wait }
-import ./helpers { described, listed, open_counter, press_for }
+import ./helpers { listed, open_counter, press_for }
 
 with test_tabs
 

@@ -83,11 +83,12 @@ test "in a window of 1280 by 800, the buttons stay in sight with one coin of one
   expect tray_names(tab).size == 12
 }
 
-test "a full tray leaves the buttons where they were, no lower than they were beneath six coins" {
+test "a full tray leaves the buttons where they were, and they're never far down the page" {
   set_time_limit(240s)
   tab = open_counter()
 
-  // The last figure is how far down the buttons were when they came after the tray.
+  // The last figure is the lowest that the buttons may be. Any lower, they'd take more scrolling to
+  // reach than if the first six coins were above them.
   windows = [(320, 530, 725.0), (620, 800, 571.0), (844, 340, 555.0), (1920, 1080, 830.0)]
   before = windows.map(((width, height, _)) => {
     tab.resize(width, height)

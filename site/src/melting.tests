@@ -1,5 +1,5 @@
 // What melting a coin does to the tray, to the ledger and to its pieces that are out.
-import test_tabs { css, wait }
+import test_tabs { wait }
 import ./helpers {
   chosen_name, has_no_record, ledger_rows, listed, melt_chosen, open_counter, point_over, press_for,
   readout, strike_as, tallied, tray_names,

@@ -57,7 +57,7 @@ fn touch_middle_of(tab: BrowserTab, box: BoundingBox) {
   tab.finger_up()
 }
 
-test "while it shows, one tap on Slap all lays all twelve flat" {
+test "while the notice shows, one tap on Slap all lays all twelve flat" {
   set_time_limit(120s)
   tab = fill_counter(390, 800)
   tab.tap("Spin")
@@ -67,7 +67,7 @@ test "while it shows, one tap on Slap all lays all twelve flat" {
 
 // A key may be pressed wherever the page is scrolled to, and it may be scrolled while the notice
 // shows. The steps are shorter than a button is tall.
-test "however often it's given, and wherever the page is scrolled, it hides no control" {
+test "the notice hides no control, however often it's given and wherever the page is scrolled" {
   set_time_limit(240s)
   (width, height) = each((320, 530), (568, 320), (768, 950), (1280, 620))
   is_minting = each(false, true)

@@ -30,7 +30,7 @@ test "a Moon at the front of the glass is reflected in it, and not in the rail o
   expect seen[0] > 0.1 and seen[1..] == [0.0, 0.0, 0.0]
 }
 
-test "where its reflection crosses onto the wood, it's no brighter than one that's all there" {
+test "a reflection that crosses onto the wood is no brighter than one that's all there" {
   set_time_limit(120s)
   tab = open_counter()
   on_wood = brightest(tab, -104, 0, [(-114.0, 17.0)])[0]

@@ -53,7 +53,7 @@ test "of two tabs that have designed coins of one name, only the first strikes i
   expect complaint(tabs[1]) == "A coin in the tray already has that name."
 }
 
-test "two tabs share their coins, and a ledger from before the mint keeps everything" {
+test "two tabs share their coins, and striking and melting leave the saved ledger whole" {
   set_time_limit(240s)
   tabs = [open_counter(), open_counter()]
   tabs[0].store(

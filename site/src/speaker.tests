@@ -1,6 +1,6 @@
 import test_tabs { BrowserTab, wait }
 import ./helpers { color_over, design, ledger_rows, open_counter, press_for, roll_right }
-import ./rules/plane { Point, point, radians, toward }
+import ./rules/plane { point, radians, toward }
 import ./rules/surface { Surface }
 import ./sound/cue { Whir }
 import ./rules/samples { moon }

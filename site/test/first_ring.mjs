@@ -135,7 +135,7 @@ await test("a flick during a call has no ring afterward, even just after the sta
   await expectRings(tab, []);
 });
 
-await test("nor has the flick whose key wakes the suspended sound", async (tab) => {
+await test("a flick whose own key wakes the suspended sound has no ring", async (tab) => {
   await holdBack(tab, "script");
   await tab.press("q");
   await startAfter(tab, 100);

@@ -133,7 +133,7 @@ function drawNames(count) {
   });
 }
 
-await test("so does any name that's read from the right, whatever it's mixed with", async (tab) => {
+await test("a right-to-left name reads on heads as in the tray, whatever it's mixed with", async (tab) => {
   const names = drawNames(18);
   while (names.length > 0) await expectToReadAsInTray(tab, names.splice(0, 6));
 
@@ -141,7 +141,7 @@ await test("so does any name that's read from the right, whatever it's mixed wit
   await expectToReadAsInTray(tab, ["ش".repeat(12), "W".repeat(11) + "א", "لإ أج", "שָׁלוֹם"]);
 });
 
-await test("so does a saved name that an override turns round", async (tab) => {
+await test("a saved name that an override turns round reads on heads as in the tray", async (tab) => {
   const name = "Du\u202ecat";
   await saveCoins(tab, [name], design);
   const heads = unrolled(await canvasPicture(tab, `${compartment(0)} canvas`));

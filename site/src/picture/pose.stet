@@ -39,9 +39,6 @@ pub fn Pose.new(coin: Coin, camera: Camera, lag: F64 = 0.0) -> Pose {
   }
 }
 
-// From a face's center to a point of its picture, on which the radius is 1.
-pub fn Pose.offset(self, on_face: Point) -> Spot { @right * on_face.x + @foot * on_face.y }
-
 // The face that the camera sees, of a coin whose upper face is `top`.
 pub fn Pose.face_seen(self, top: Face, camera: Camera) -> Face {
   if @normal.dot(camera.toward_eye()) >= 0.0 { top } else { top.other() }

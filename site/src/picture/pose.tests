@@ -10,6 +10,9 @@ fn coin_after(ticks: Int, throw: Throw, turn: Turn) -> Coin {
   coin
 }
 
+// From a face's center to a point of its picture, on which the radius is 1.
+fn offset_in(pose: Pose, on_face: Point) -> Spot { pose.right * on_face.x + pose.foot * on_face.y }
+
 test "the contact point is on the counter, and none of the rim is below it" (
   ticks: u16,
   throw: Throw,
@@ -17,7 +20,7 @@ test "the contact point is on the counter, and none of the rim is below it" (
 ) {
   pose = Pose(coin_after(ticks / 4, throw, turn), Camera.fitting(900, 434))
   expect pose.contact.z.abs() < 1e-9
-  expect outline(:smooth).all(corner => (pose.lower + pose.offset(corner)).z > -1e-9)
+  expect outline(:smooth).all(corner => (pose.lower + offset_in(pose, corner)).z > -1e-9)
 }
 
 test "the rim doesn't slip where it touches" {
@@ -28,7 +31,7 @@ test "the rim doesn't slip where it touches" {
   touching = point(spoke.dot(before.right), spoke.dot(before.foot)) / (22 * 22)
   coin.tick()
   after = Pose(coin, camera)
-  slip = (after.lower + after.offset(touching) - before.contact).length()
+  slip = (after.lower + offset_in(after, touching) - before.contact).length()
   expect slip < 0.02 * (after.contact - before.contact).length()
 }
 
@@ -48,7 +51,7 @@ test "a coin that leans toward the eye shows its underside, and its top once it'
 // Pixels all over both faces of a coin, out to its rim.
 fn pixels_on(coin: Coin, camera: Camera) -> List<Point> {
   pose = Pose(coin, camera)
-  spots = [0.0, 0.5, 1.0].flat_map(share => outline(:smooth).map(at => pose.offset(at * share)))
+  spots = [0.0, 0.5, 1.0].flat_map(share => outline(:smooth).map(at => offset_in(pose, at * share)))
   [pose.lower, pose.upper].flat_map(center => spots.map(spot => camera.pixel(center + spot)))
 }
 

@@ -5,7 +5,7 @@ import ./motion {
   Drag, Motion, Percent, Speed, State, Throw, Turn, differ_only_in_speed, full_lap, greatest_fall,
   last_stretch, least_fall, upright,
 }
-import ./plane { Point, angle_of, bearing_of, radians, toward }
+import ./plane { Point, angle_of, bearing_of, toward }
 import ./surface { Surface, within_rails }
 
 pub const tick_seconds = 0.001

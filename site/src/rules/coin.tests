@@ -1,4 +1,4 @@
-import ./plane { point }
+import ./plane { point, radians }
 import ./currency { first_six }
 import ./samples { assorted, briefest, design_of, grandest, trial_of, moon, tide }
 

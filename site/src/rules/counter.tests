@@ -1,5 +1,5 @@
 import math { pi }
-import ./currency { Face, Kind }
+import ./currency { Kind }
 import ./motion { Percent, Throw, Turn }
 import ./plane { toward }
 import ./samples { counter_with, grandest, moon, tide }

@@ -316,15 +316,15 @@ test "however a settling coin was thrown and is knocked about, its face turns as
 }
 
 // It's going at over 70 mm/s, and so takes no speed from the gentlest roller.
-test "so does one that's hit too gently to be sent off, and only bounces" {
+test "a settling coin that's hit too gently to be sent off still turns as if it were missed" {
   gentle = Knock { roller: minnow, strength: 0, slant: each(-40, 0, 40), pause: 0 }
   flick = Flick { ..bowled, place: point(each(-40.0, 0.0, 40.0), 0), turn: each(Turn.all) }
   expect_to_turn_as_if_missed(flick, each(0, 60, 120), gentle, [])
 }
 
-// A roll still has speed as it settles, and mustn't skid. The figures are from before there were
-// hits.
-test "a coin that meets no other ends when, where and how it always has" {
+// A roll still has speed as it settles, and mustn't skid. The figures are the program's own, and
+// pin its whole course, since a skid would move its end.
+test "a rolled or spun coin that meets no other curls to its end, and doesn't skid" {
   (throw, age, end, rolled) = each(
     (Throw.roll, 10_086, point(127.643, -21.905), 790.506),
     (Throw.spin, 10_633, point(-62.174, 21.160), 646.085),

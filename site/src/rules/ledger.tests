@@ -3,7 +3,7 @@ import ./counter { Counter }
 import ./currency { Face, Kind }
 import ./samples { ending, sol }
 
-test "it counts each ending once, and keeps the longest run on each slab" {
+test "the ledger counts each ending once, and keeps the longest run on each slab" {
   var ledger = Ledger {}
   for age in [300, 500, 400] { ledger.enter(ending(:came_to_rest, sol, :wood, age)) }
   ledger.enter(ending(:came_to_rest, sol, :stone, 200, top: :tails))
@@ -19,7 +19,7 @@ type Choice = Int where 0 <= it < 3
 type Steps = List<Step> where it.size <= 20
 
 // The plain tally never reads an event. It just looks at the coins after each step.
-test "it agrees with a plain tally of the coins that were seen to stop" (steps: Steps) {
+test "the ledger agrees with a plain tally of the coins that were seen to stop" (steps: Steps) {
   set_time_limit(120s)
   var counter = Counter(), ledger = Ledger {}
   var faces = Map<Int, Face>(), left_alone = List<Coin>()

@@ -71,7 +71,7 @@ type Name = Int where 0 <= it < 8
 type Steps = List<Step> where it.size <= 60
 
 // The plain model knows nothing of serials. Melting a coin just disowns its pieces that are out.
-test "it agrees with a plain model, as coins are struck and melted with their pieces still out" (
+test "the purse agrees with a plain model, as coins are struck and melted with pieces still out" (
   steps: Steps,
 ) {
   var purse = Purse(), out = List<Kind>()

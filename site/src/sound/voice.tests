@@ -179,7 +179,7 @@ test "the taps keep time at 30 and 120 frames a second, and in slow motion" {
 
 // In slow motion the counter moves only every 5 ms. With few frames as well, a tap can be 4 ms out,
 // as one of a Sol's is.
-test "so do the taps of the briefest and the grandest designs" {
+test "the briefest and the grandest designs tap in time at either frame rate and either pace" {
   set_time_limit(120s)
   (kind, frame, slowness) = (each(briefest, grandest), each(8, 33), each(1, 5))
   flick = Flick { kind, place: Surface.wood.center(), throw: :spin, strength: 0 }
@@ -243,7 +243,8 @@ test "each of twelve colliding coins taps at its own contact point" {
   expect recording.strays() == []
 }
 
-// Taps that land together can't be told apart, so this is what carries the last test over to a mix.
+// Taps that land together can't be told apart, so each coin is timed alone, and this
+// carries those timings over to a mix.
 test "twelve coins at once sound just as each does alone, added up" {
   set_time_limit(120s)
   var rest = record(counterful()).samples
