@@ -1,5 +1,7 @@
 import test_tabs { css, open_tab, wait }
-import ./helpers { listed, open_counter, press_for }
+import ./helpers {
+  ledger_rows, listed, open_counter, press_for, readout, roll_right, strike_as, tallied,
+}
 
 with test_tabs
 
@@ -55,4 +57,28 @@ test "each saved record is shown under its own slab" {
   )
   expect tab.texts(css(".book tr"))[2] == "Tide – 12.5 s 3.0 s"
   expect tab.texts(css(".tally")) == ["7 heads, 2 tails"]
+}
+
+test "a coin of one's own has its record where a hit sends it, and a shorter run leaves that" {
+  set_time_limit(240s)
+  tab = open_counter()
+  tab.click("Clear")
+  strike_as(tab, "Twin")
+  press_for(tab, 20, 0, 0ms)
+  wait(1s)
+  tab.click("Minnow")
+  roll_right(tab, -13, 100)
+  wait(400ms)
+  tab.press("shift+x")
+  wait(7s)
+  expect listed(tab)[0].ends_with(" on stone") and ledger_rows(tab)[6] == "Twin – – 7.7 s"
+  for step in ["Clear", "Twin", "Stone", "Drop"] { tab.click(step) }
+  wait(8s)
+  expect readout(tab).time == "7.1 s"
+  for _ in 0..2 {
+    rows = ledger_rows(tab)
+    expect [rows[0], rows[5], rows[6]] == ["Minnow – – –", "Moon – – –", "Twin – – 7.7 s"]
+    expect tallied(tab) == 3
+    tab.reload()
+  }
 }

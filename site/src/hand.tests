@@ -1,4 +1,4 @@
-import test_tabs { BrowserTab, wait }
+import test_tabs { BrowserTab, css, wait }
 import ./helpers {
   color_over, listed, open_counter, pixel_of, point_over, press_for, states_of, tallied,
 }
@@ -63,6 +63,30 @@ test "Escape puts a held coin back in the tray" {
   tab.press("escape")
   tab.pointer_up()
   expect listed(tab).size == 3 and color_over(tab, 110, -60).a == 0
+}
+
+test "Escape puts back a flat coin that was picked up, which isn't tallied again" {
+  tab = open_counter()
+  for step in ["Clear", "Tide"] { tab.click(step) }
+  for _ in 0..2 { press_for(tab, 0, 0, 0ms) }
+  wait(1s)
+  tab.pointer_down()
+  expect tab.texts(css(".loupe h2")) == ["No coin to watch"]
+  tab.press("escape")
+  tab.pointer_up()
+  wait(400ms)
+  expect listed(tab) == ["The counter is empty"] and tallied(tab) == 1
+}
+
+test "a click throws nothing while Ctrl is held" {
+  tab = open_counter()
+  tab.press("c")
+  tab.key_down("ctrl")
+  press_for(tab, 0, 0, 0ms)
+  expect listed(tab) == ["The counter is empty"]
+  tab.key_up("ctrl")
+  press_for(tab, 0, 0, 0ms)
+  expect listed(tab) == ["Moon, settling on glass"]
 }
 
 test "a right click and an interrupted touch flick nothing" {

@@ -1,7 +1,8 @@
 // The names that the mint takes and refuses. rules/ has the finer points.
 import test_tabs { css }
 import ./helpers {
-  chosen_name, complaint, design, open_counter, saved_names, settings, strike_as, tray_names,
+  chosen_name, complaint, design, melt_chosen, open_counter, saved_names, settings, strike_as,
+  tray_names,
 }
 
 with test_tabs
@@ -54,4 +55,22 @@ test "what can't be seen in a typed name neither makes it a name nor makes it an
   expect saved_names(tab) == ["A B", "ABCDEF GHIJK", "Ducat"]
   tab.click("Drop")
   expect tab.texts(css(".loupe h2")) == ["Ducat, settling on glass"]
+}
+
+test "the mint complains first of a shrill design, then of a full tray, and then of the name" {
+  set_time_limit(240s)
+  tab = open_counter()
+  for name in ["A", "B", "C", "D", "E", "F"] { strike_as(tab, name) }
+  tab.click("Mint")
+  design(tab, 24, 34, "silver", "90 ridges")
+  tab.click("Strike")
+  expect complaint(tab) == "It rings above 8,000 Hz, which is too shrill to try or strike."
+  design(tab, 44, 32, "silver", "90 ridges")
+  expect complaint(tab) == "The tray holds six coins of your own. Melt one to make room."
+  melt_chosen(tab)
+  expect complaint(tab) == "Give your coin a name."
+  tab.type("Name", "a")
+  expect complaint(tab) == "A coin in the tray already has that name."
+  tab.type("Name", "f")
+  expect complaint(tab) == ""
 }

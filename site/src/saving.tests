@@ -1,6 +1,6 @@
 // What's kept in the browser, as it's found after a reload and by another tab.
 import json
-import test_tabs { css, wait }
+import test_tabs { BrowserTab, css, wait }
 import ./helpers {
   chosen_name, complaint, ledger_rows, melt_chosen, open_counter, saved_names, strike_as, tallied,
   tray_names,
@@ -37,6 +37,48 @@ test "a saved coin that breaks a limit is left out, and the others and the ledge
   expect tray_names(tab)[6..] == ["Groat"] and tallied(tab) == 1
   strike_as(tab, "Ducat")
   expect tray_names(tab)[6..] == ["Groat", "Ducat"]
+}
+
+test "a saved name loses the spaces at its ends, and of two with one name the earlier stays" {
+  own = [(" Ducat ", 1000), ("DUCAT", 2000), ("Groat", 3000)].map(((name, time)) => {
+    records = Map.of([Surface.glass], slab => (slab, time))
+    OwnCoin { serial: name, name, design: moon.design, records }
+  })
+
+  tab = open_counter()
+  tab.store(:local, "coins", json.encode(Saved { coins: own }))
+  tab.reload()
+  expect ledger_rows(tab)[6..] == ["Ducat – 1.0 s –", "Groat – 3.0 s –"]
+  strike_as(tab, "ß".repeat(12))
+  expect saved_names(tab) == ["Ducat", "Groat", "ß".repeat(12)]
+  expect tray_names(tab)[6..] == saved_names(tab)
+}
+
+fn drop_to_rest(tab: BrowserTab) {
+  for step in ["Clear", "Drop"] { tab.click(step) }
+  wait(10s)
+}
+
+test "a ledger that can't be read spoils neither one's own coins nor their records" {
+  set_time_limit(120s)
+  tab = open_counter()
+  strike_as(tab, "Twin")
+  drop_to_rest(tab)
+  tab.store(:local, "ledger", "nonsense")
+  tab.reload()
+  expect tallied(tab) == 0 and tray_names(tab)[6..] == ["Twin"]
+  expect ledger_rows(tab)[6..] == ["Twin – 9.2 s –"]
+}
+
+test "saved coins that can't be read spoil neither the tally nor the first six coins' records" {
+  set_time_limit(120s)
+  tab = open_counter()
+  drop_to_rest(tab)
+  strike_as(tab, "Twin")
+  tab.store(:local, "coins", "nonsense")
+  tab.reload()
+  expect tray_names(tab).size == 6 and ledger_rows(tab)[5..] == ["Moon – 9.2 s –"]
+  expect tallied(tab) == 1
 }
 
 test "of two tabs that have designed coins of one name, only the first strikes it" {

@@ -2,10 +2,9 @@
 // Listens to what a fresh page plays as its sound starts.
 import assert from "node:assert/strict";
 import {
-  beginCall, endCall, hear, isSilent, loudness, moonPitch, pointOnCounter, samplesSoFar, soundSince,
-  test,
+  beginCall, endCall, hear, isSilent, loudness, moonPitch, samplesSoFar, soundSince, test,
 } from "./support/listen.mjs";
-import { pageScript, reload, waitFor } from "./support/page.mjs";
+import { pageScript, pointOnCounter, reload, waitFor } from "./support/page.mjs";
 
 const starter = await pageScript("starter.js");
 

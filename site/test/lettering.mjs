@@ -171,3 +171,11 @@ await test("Latin letters stand apart, each a twenty-first of the way round", as
   assert.equal(steps.length, 5);
   assert(steps.every((step, i) => Math.abs(step - (i - 2)) < 0.08), `they're at ${steps}`);
 });
+
+await test("twelve ß are lettered as 24 letters S, clear of the stars", async (tab) => {
+  await saveCoins(tab, ["Ducat"], design);
+  const [nameless, heads] = [await headsInMint(tab, ""), await headsInMint(tab, "ß".repeat(12))];
+  assert.equal(await tab.evaluate(`${element("#mint-heads")}.ariaLabel.split(" ").at(-1)`), "S".repeat(24));
+  assert.equal(stretches(unrolled(heads)).length, 24);
+  assert(isClear(heads, nameless));
+});

@@ -3,10 +3,10 @@
 import assert from "node:assert/strict";
 import { setTimeout as sleep } from "node:timers/promises";
 import {
-  beginCall, endCall, hear, hearWhir, isMoving, isSilent, loudness, pointOnCounter, samplesSoFar,
-  soundSince, strengthAt, test,
+  beginCall, endCall, hear, hearWhir, isMoving, isSilent, loudness, samplesSoFar, soundSince,
+  strengthAt, test,
 } from "./support/listen.mjs";
-import { waitFor } from "./support/page.mjs";
+import { pointOnCounter, waitFor } from "./support/page.mjs";
 
 // In hertz.
 const fingerPitch = 110;

@@ -242,6 +242,21 @@ test "a rolled Moon that's hit as it settles keeps its face's turns and its clic
   expect counter.coins[0].age == 12_051
 }
 
+test "a gentle roller makes a rolled Moon skid or only bounce, and either way its face turns alike" {
+  (slant, speed) = each((0.0, 70.0), (45.0, 48.0), (-45.0, 48.0))
+  var counter = counter_with([bowled], after: 4500)
+  _ = roll_in(edit counter, strength: 0, slant: slant)
+  touched = copy counter.coins[0]
+  expect speed_of(touched).is_near(speed, 0.5) and touched.face_rate().to_fixed(2) == "0.84"
+  counter.advance(500)
+  expect counter.coins[0].face_rate().to_fixed(2) == "0.89"
+  expect (counter.coins[0].heading == touched.heading) == (slant == 0.0)
+  counter.advance(10_000)
+  moved = counter.coins[0].place - touched.place
+  if slant == 0.0 { expect_near(moved, 23) } else { expect moved.length() < 2.0 }
+  expect counter.coins[0].age == 14_011
+}
+
 test "a hit leaves a dropped coin's face as it was, but a spinning one's rim grips" {
   (flick, wait, missed, hit) = each(
     (Flick { ..tapped(0), strength: 60 }, 1000, "0.69", "0.69"),

@@ -69,11 +69,6 @@ export async function isMoving(tab) {
   return /rolling|spinning|settling/.test(await tab.evaluate("coins.ariaLabel"));
 }
 
-export async function pointOnCounter(tab, across, down) {
-  const box = await tab.evaluate("coins.getBoundingClientRect().toJSON()");
-  return { x: box.x + across * box.width, y: box.y + down * box.height };
-}
-
 // During a call a phone suspends the sound, and refuses to resume it.
 export const beginCall = (tab) =>
   tab.evaluate("ear.context.resume = () => Promise.reject(new Error()); ear.context.suspend()");

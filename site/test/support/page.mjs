@@ -36,6 +36,11 @@ export async function saveCoins(tab, names, design) {
   await reload(tab);
 }
 
+export async function pointOnCounter(tab, across, down) {
+  const box = await tab.evaluate("coins.getBoundingClientRect().toJSON()");
+  return { x: box.x + across * box.width, y: box.y + down * box.height };
+}
+
 // Returns a function that runs one test in a new browser, where `prelude` runs before the page.
 export function testerWith(prelude) {
   return async (title, steps) => {
