@@ -3,10 +3,12 @@ import math { pi, tau }
 import ./currency { Design, Face, Kind }
 import ./motion {
   Drag, Motion, Percent, Speed, State, Throw, Turn, differ_only_in_speed, full_lap, greatest_fall,
-  last_stretch, least_fall, upright,
+  last_stretch, least_fall, millimeter_a_second, slowed_by_settling, upright,
 }
 import ./plane { Point, angle_of, bearing_of, toward }
 import ./surface { Surface, within_rails }
+
+part hit
 
 pub const tick_seconds = 0.001
 pub const ticks_a_minute = 60_000
@@ -29,9 +31,6 @@ pub data Flick {
   top: Face = :heads,
 }
 
-// How a rolling coin sends another off.
-pub data Hit { speed: Speed, heading: F64 }
-
 pub type Coin {
   pub readonly id: Int,
   pub readonly kind: Kind,
@@ -43,8 +42,8 @@ pub type Coin {
   // The point beneath its center.
   pub readonly place: Point,
   pub readonly heading: F64,
-  // Whether it was sent off while it was settling. It then slides straight on, and doesn't curve.
-  pub readonly is_skidding: Bool = false,
+  // This is none until a roller hits it while it's settling.
+  pub readonly slip: Slip? = none,
   // How far the contact point has traveled round the coin's own rim, in radians.
   pub readonly rolled: F64,
   // Its age when a knock last made its contact point jump, or -1 if none has.
@@ -56,7 +55,7 @@ pub type Coin {
   claim if @motion.tilt > 0 { @motion.tilt + @age * least_fall <= upright }
   claim 0 <= @age <= ticks_a_minute
   claim @swung_at <= @age
-  claim if @is_skidding { @state() is :settling | :flat }
+  claim if @slip is not none { @state() == :settling }
   claim @whirls.size == @age
   claim if @age > 0 and @motion.tilt > 0 { @whirls.last() == @motion.whirl }
 
@@ -75,7 +74,7 @@ pub spec fn has_whirled(before: Coin, after: Coin) -> Bool {
 
 pub fn Coin.new(id: Int, flick: Flick) -> Coin {
   claim result.id == id and result.kind == flick.kind and result.top == flick.top
-  claim result.is_moving() and not result.is_skidding
+  claim result.is_moving() and result.slip is none
   claim result.age == 0 and result.motion.turn == flick.turn
   claim result.motion == Motion(
     flick.throw,
@@ -113,10 +112,10 @@ pub fn Coin.showing(self) -> Face? {
 // A coin that straddles a seam counts as being on the slab beneath its center.
 pub fn Coin.surface(self) -> Surface { Surface.under(@place) }
 
-// How many times a second the contact point goes round the coin's own rim. The rim doesn't slip, so
-// it covers as much ground as the contact point does, or would have done but for a hit.
+// How many times a second the contact point goes round the coin's own rim. The rim covers as much
+// ground as the contact point does, or would have done but for a hit.
 pub fn Coin.rim_rate(self) -> F64 {
-  travel = @motion.rim_millimeters_a_second()
+  travel = F64(@rim_speed()) / F64(millimeter_a_second)
   @motion.laps_a_second() * @tilt().cos() + travel / (tau * @radius())
 }
 
@@ -137,18 +136,30 @@ pub fn Coin.tick(edit self) {
   claim @motion.tilt <= max(0, old @motion.tilt - least_fall)
   claim last_stretch(@motion) >= last_stretch(old @motion) - greatest_fall
   claim has_whirled(old self, self) and @swung_at == old @swung_at
-  claim @is_skidding == old @is_skidding
-  claim if @is_skidding { identical(@heading, old @heading) }
+  claim @is_skidding() == (old @is_skidding() and @is_moving())
+  claim if old @is_skidding() { identical(@heading, old @heading) }
+
+  // A rim that slips goes on slipping, and slows just as the missed coin would.
+  claim if old @slip is some(slip) and @is_moving() {
+    @slip?.missed_speed == slip.missed_speed * 997 / 1000
+  }
 
   if not @is_moving() { return }
   turning = if @state() == :spinning { wander } else { @motion.laps_a_second() * tau }
-  if not @is_skidding { @heading += F64(@motion.turn.sign) * turning * tick_seconds }
+  if not @is_skidding() { @heading += F64(@motion.turn.sign) * turning * tick_seconds }
   @place += toward(@heading) * (@motion.millimeters_a_second() * tick_seconds)
   @rolled += @rim_rate() * tau * tick_seconds
   drag = drag_on(@surface(), @kind.design)
   @motion.tick(@kind.design.radius(), drag)
+  if @slip is some(slip) { @slip = slip.after_tick(@motion.state()) }
   @age += 1
   @whirls = proof_only(@whirls + [@motion.whirl])
+}
+
+// Moves it along `normal`, out of whatever it has run into, and returns the speed of the impact.
+pub fn Coin.push(edit self, normal: Point, distance: F64) -> F64 {
+  @slide(normal * distance)
+  @bounce(normal)
 }
 
 pub fn Coin.slide(edit self, by: Point) {
@@ -159,7 +170,7 @@ pub fn Coin.slide(edit self, by: Point) {
 
 // Bounces off something that pushes it along `normal`. Returns the speed at which they met, which
 // is 0 if the coin was already leaving.
-pub fn Coin.bounce(edit self, normal: Point) -> F64 {
+fn Coin.bounce(edit self, normal: Point) -> F64 {
   claim @id == old @id and @kind == old @kind and @top == old @top
   claim @motion.tilt == old @motion.tilt
   claim has_whirled(old self, self)
@@ -179,48 +190,9 @@ pub fn Coin.bounce(edit self, normal: Point) -> F64 {
   impact
 }
 
-// A roller knocks a settling coin's rim loose, however gently they meet. From then on, no knock
-// changes how its face turns.
-pub fn Coin.meet(edit self, other: State) {
-  if @state() == :settling and other == :rolling { @motion.lose_grip() }
-}
-
-// What a knock from `other` does to this coin, if it does more than make it bounce. A rolling coin
-// hands a spinning or settling one half of the speed that it has toward it.
-pub fn Coin.hit_from(self, other: Coin) -> Hit? {
-  claim if result is some(hit) {
-    other.state() == :rolling
-      and @state() is :spinning | :settling
-      and @motion.speed < hit.speed <= other.motion.speed / 2
-  }
-
-  if other.state() != :rolling or @state() is :rolling | :flat { return none }
-  away = try (@place - other.place).normalize()
-  half = other.motion.speed / 2
-  speed = (toward(other.heading).dot(away) * F64(half)).to_int_clamped(0, half)
-  if speed > @motion.speed { Hit { speed, heading: angle_of(away) } } else { none }
-}
-
-pub fn Coin.set_off(edit self, hit: Hit) {
-  require @state() is :spinning | :settling
-
-  // Nothing changes but how fast it travels, and which way.
-  claim identical(self, Coin {
-    ..old self,
-    motion: @motion,
-    heading: hit.heading,
-    is_skidding: @state() == :settling,
-  })
-
-  claim differ_only_in_speed(old @motion, @motion)
-
-  @motion.set_off(hit.speed)
-  @heading = hit.heading
-  @is_skidding = @state() == :settling
-}
-
 pub fn Coin.slap(edit self) {
   claim @id == old @id and @kind == old @kind and @showing() == old @top
 
   @motion.stop()
+  @slip = none
 }

@@ -1,5 +1,5 @@
 // All the coins that are out of the tray, and what happens when they meet each other or a rail.
-import ./coin { Coin, Flick, has_whirled }
+import ./coin { Coin, Flick, has_whirled, knock_together }
 import ./motion { greatest_fall, last_stretch, least_fall }
 import ./plane { Point, point }
 import ./surface { Surface, within_rails }
@@ -278,14 +278,14 @@ fn Counter.move_coins(edit self) {
   }
 }
 
-// Knocks take no time, end no coin, and don't change how a sliding rim turns.
+// Knocks take no time, end no coin, and don't change how a slipping rim turns.
 spec fn are_only_knocked(before: Counter, after: Counter) -> Bool {
   after.coins.size == before.coins.size
     and every i, coin in before.coins {
       after.coins[i].age == coin.age
         and after.coins[i].motion.tilt == coin.motion.tilt
-        and if coin.motion.missed_speed is not none {
-          after.coins[i].motion.missed_speed == coin.motion.missed_speed
+        and if coin.slip is some(slip) {
+          after.coins[i].slip?.missed_speed == slip.missed_speed
             and turns_alike(coin, after.coins[i])
         }
     }
@@ -318,10 +318,10 @@ fn Counter.part(edit self, first: Size, second: Size) {
   claim are_only_knocked(old self, self)
 
   // A roller doesn't change how a settling coin's face turns or its ridges click. It leaves the rim
-  // sliding, so neither does any later knock.
+  // slipping, so neither does any later knock.
   claim identical(self, old self) or every (one, other) in [(first, second), (second, first)] {
     if (old @coins)[one].state() == :settling and (old @coins)[other].state() == :rolling {
-      turns_alike((old @coins)[one], @coins[one]) and @coins[one].motion.missed_speed is not none
+      turns_alike((old @coins)[one], @coins[one]) and @coins[one].slip is not none
     }
   }
 
@@ -329,19 +329,10 @@ fn Counter.part(edit self, first: Size, second: Size) {
   overlap = @coins[first].radius() + @coins[second].radius() - apart.length()
   if overlap <= 0.0 { return }
 
-  // A hit goes by the speeds from before the knock, and replaces the bounce of the coin that's hit.
-  first_hit = @coins[first].hit_from(@coins[second])
-  second_hit = @coins[second].hit_from(@coins[first])
-
-  @coins[first].meet(@coins[second].state())
-  @coins[second].meet(@coins[first].state())
-
   // The push is slightly askew, or else a dead straight row of coins would jam between two rails.
   normal = (apart + apart.perpendicular() * 0.05).normalize() else point(1, 0)
   shove = min(overlap / 2.0, largest_shove)
-  impact = push(edit @coins[first], normal, shove) + push(edit @coins[second], -normal, shove)
-  if first_hit is some(hit) { @coins[first].set_off(hit) }
-  if second_hit is some(hit) { @coins[second].set_off(hit) }
+  impact = knock_together(edit @coins[..second][first], edit @coins[second], normal, shove)
   if impact < softest_impact { return }
   @events.push(Event { cause: :hit_coin(impact), coin: @coins[first] })
   @events.push(Event { cause: :hit_coin(impact), coin: @coins[second] })
@@ -354,15 +345,9 @@ fn Counter.keep_within_rails(edit self) {
   for edit coin in @coins {
     inward = within_rails(coin.place, coin.radius()) - coin.place
     normal = inward.normalize() else continue
-    impact = push(edit coin, normal, inward.length())
+    impact = coin.push(normal, inward.length())
     if impact >= softest_impact { @events.push(Event { cause: :hit_rail(impact), coin }) }
   }
-}
-
-// Returns the speed of the impact.
-fn push(edit coin: Coin, normal: Point, distance: F64) -> F64 {
-  coin.slide(normal * distance)
-  coin.bounce(normal)
 }
 
 // The middle of the slab if that's clear, and otherwise the place on it with the most room.

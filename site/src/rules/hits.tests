@@ -136,7 +136,7 @@ test "a skidding coin bounces off a settling one, and hands on no speed" {
   expect (counter.coins[1].place - point(16, 0)).length() < 1.0
 }
 
-test "a flat coin grips the counter" {
+test "a flat coin takes no speed from a roller" {
   var counter = counter_with([tapped(0, kind: minnow)], after: 10_000)
   _ = roll_in(edit counter, kind: moon, strength: 100)
   counter.advance(10_000)
@@ -257,7 +257,7 @@ test "a gentle roller makes a rolled Moon skid or only bounce, and either way it
   expect counter.coins[0].age == 14_011
 }
 
-test "a hit leaves a dropped coin's face as it was, but a spinning one's rim grips" {
+test "a hit leaves a dropped coin's face as it was, but changes how a spinning one's turns" {
   (flick, wait, missed, hit) = each(
     (Flick { ..tapped(0), strength: 60 }, 1000, "0.69", "0.69"),
     (Flick { ..spun, kind: minnow }, 5000, "2.20", "1.67"),

@@ -57,11 +57,7 @@ pub type Motion {
   // The direction from the coin's center to the point where its rim touches the counter.
   pub readonly contact: Bearing,
   pub readonly turn: Turn,
-  // Once a roller has hit it while it's settling, its rim slides. This is then the speed that it
-  // would have if it had been missed, and had met nothing since.
-  pub readonly missed_speed: Speed? = none,
 }
-  claim if @missed_speed is not none { @state() == :settling }
   // A flat coin is perfectly still, and no other coin is.
   claim if @tilt == 0 { @speed == 0 and @whirl == 0 } else { @whirl > 0 }
   // The whirl can creep up only as fast as the tilt runs out, so it never overflows.
@@ -81,9 +77,6 @@ pub fn Motion.state(self) -> State {
   if @tilt < settling_tilt { return :settling }
   if @speed < rolling_speed { :spinning } else { :rolling }
 }
-
-// How much of its travel the rim rolls through.
-pub fn Motion.rim_speed(self) -> Speed { @missed_speed else @speed }
 
 pub fn Motion.new(
   throw: Throw,
@@ -150,11 +143,6 @@ pub fn Motion.tick(edit self, radius: Radius, drag: Drag) {
   // Meanwhile it loses 0.3% of its speed, whatever the drag.
   claim if old @state() == :settling and @state() == :settling { @speed == old @speed * 997 / 1000 }
 
-  // A rim that slides goes on sliding, and slows just as the missed coin would.
-  claim if old @missed_speed is some(missed) and @state() == :settling {
-    @missed_speed == missed * 997 / 1000
-  }
-
   // The whirl is exactly the rate at which the contact point moves.
   claim @contact == (old @contact + @turn.sign * @whirl).floor_mod(full_lap)
 
@@ -196,15 +184,16 @@ fn Motion.spin(edit self, radius: Radius, drag: Drag) {
 fn Motion.settle(edit self, radius: Radius, drag: Drag) {
   require @state() == :settling
 
-  // A steep coin skids as well as rolls, so it sinks quickly at first and lingers over its shiver.
-  skidding = @tilt * (@tilt + 10 * degree) / (25 * degree)
-  tilt = @tilt - least_fall - skidding * drag / 1_000_000
+  // A steep coin scrapes as it rolls, so it sinks quickly at first and lingers over its shiver.
+  scraping = @tilt * (@tilt + 10 * degree) / (25 * degree)
+  tilt = @tilt - least_fall - scraping * drag / 1_000_000
   if tilt < last_tilt { return @stop() }
   @tilt = tilt
-  @speed = slowed(@speed, settling_drag)
-  @missed_speed = @missed_speed.map(missed => slowed(missed, settling_drag))
+  @speed = slowed_by_settling(@speed)
   @whirl = max(@whirl + 1, balanced_whirl(tilt, radius))
 }
+
+pub fn slowed_by_settling(speed: Speed) -> Speed { slowed(speed, settling_drag) }
 
 fn slowed(speed: Speed, millionths: Drag) -> Speed {
   claim result <= speed
@@ -215,7 +204,7 @@ fn slowed(speed: Speed, millionths: Drag) -> Speed {
 pub fn Motion.stop(edit self) {
   claim @state() == :flat
 
-  self = Motion { ..self, tilt: 0, speed: 0, whirl: 0, missed_speed: none }
+  self = Motion { ..self, tilt: 0, speed: 0, whirl: 0 }
 }
 
 // A knock swings the coin round, and takes up to a quarter of its speed if it's head on.
@@ -224,12 +213,6 @@ pub fn Motion.knock(edit self, contact: Bearing, squareness: Percent) {
 
   @contact = contact
   @speed = @speed * (400 - squareness) / 400
-}
-
-pub fn Motion.lose_grip(edit self) {
-  require @state() == :settling
-
-  @missed_speed = @rim_speed()
 }
 
 // A hit gives the coin a new speed. A spinning one is held just below the speed at which it would
@@ -265,5 +248,4 @@ spec fn ticked(motion: Motion, radius: Radius, drag: Drag) -> Motion {
 
 pub fn Motion.degrees(self) -> F64 { F64(@tilt) / F64(degree) }
 pub fn Motion.millimeters_a_second(self) -> F64 { F64(@speed) / F64(millimeter_a_second) }
-pub fn Motion.rim_millimeters_a_second(self) -> F64 { F64(@rim_speed()) / F64(millimeter_a_second) }
 pub fn Motion.laps_a_second(self) -> F64 { F64(@whirl) / F64(lap_a_second) }
