@@ -5,6 +5,7 @@ import ./hand
 import ./minting
 import ./play
 import ./rules/motion { Percent, Throw }
+import ./rules/room { free_place }
 import ./rules/surface { Surface }
 
 const button_strength = 60
@@ -53,7 +54,7 @@ fn run(order: Order) {
 
 fn throw_chosen(throw: Throw, strength: Percent) {
   kind = minting.next_piece() else return
-  place = play.counter.free_place(@slab)
+  place = free_place(play.counter.coins, @slab)
   play.flick(hand.fresh_luck().flick(kind, place, throw, strength))
 }
 

@@ -114,9 +114,6 @@ test "after any flicks, the coins come to rest inside the rails and clear of eac
   expect_tidy(counter)
 }
 
-expect counter_with([drop_at(0, 0)]).free_place(:stone) == point(104, 0)
-expect counter_with([drop_at(0, 0), drop_at(-25, 52)]).free_place(:glass) == point(25, -52)
-
 test "a rolling coin's contact point keeps to its whirl until it's knocked" {
   var counter = counter_with([Flick { ..roll_right_from(90), turn: each(Turn.all) }])
   loop {
