@@ -6,6 +6,7 @@ import ./picture/pen { pen_of }
 import ./rules/currency { Edge, Face, Kind, Metal, Stock, highest_pitch }
 import ./rules/draft { Draft, longest_name, trial_label }
 import ./rules/purse { Refusal }
+import ./saving
 import ./tray
 
 pub var is_open = false
@@ -45,7 +46,7 @@ fn strike() {
 }
 
 // A shrill design is pointed out at once, and anything else only after a strike has been refused.
-live problem = match tray.purse.refusal_of(@drafted) {
+live problem = match saving.purse.value.refusal_of(@drafted) {
   some(refusal) if refusal == :too_shrill or @was_refused => reason_for(refusal)
   else => ""
 }

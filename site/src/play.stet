@@ -1,5 +1,4 @@
 // The state of the counter, and the clock that moves it.
-import ./book
 import ./notice
 import ./picture/marks { Marks }
 import ./rules/coin { Flick }
@@ -7,6 +6,7 @@ import ./rules/counter { Counter, shortest_fall_time }
 import ./rules/currency { Stock }
 import ./rules/plane { bearing_of, point }
 import ./rules/trace { Trace }
+import ./saving
 import ./sound/cue { Cue }
 import ./speaker { Speaker }
 import ./stage
@@ -114,6 +114,6 @@ fn report() {
   Speaker.play(if @has_sound { Cue(@counter.coins, events, @pace, yaw) } else { Cue {} })
   for event in events {
     is_visitors = event.coin.id >= opening_flicks.size
-    if is_visitors and event.is_ending() { book.enter(event) }
+    if is_visitors and event.is_ending() { saving.enter(event) }
   }
 }

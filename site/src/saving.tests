@@ -81,6 +81,22 @@ test "saved coins that can't be read spoil neither the tally nor the first six c
   expect tallied(tab) == 1
 }
 
+test "the ledger and the coins are saved in the form that visitors' browsers already hold" {
+  set_time_limit(120s)
+  tab = open_counter()
+  drop_to_rest(tab)
+  strike_as(tab, "Twin")
+  drop_to_rest(tab)
+  book = tab.stored(:local, "ledger") else panic("the ledger is saved")
+  expect book.ends_with(`,"records":[{"kind":"moon","surface":"glass","milliseconds":9240}]}`)
+  own = tab.stored(:local, "coins") else panic("the coins are saved")
+  expect own.starts_with(`{"coins":[{"serial":"`)
+  expect own.ends_with(
+    `","name":"Twin","design":{"diameter":44,"gauge":32,"metal":"silver","edge":"milled",`
+      + `"emblem":"moon","has_hole":false,"value":50},"records":[["glass",9240]]}]}`
+  )
+}
+
 test "of two tabs that have designed coins of one name, only the first strikes it" {
   set_time_limit(120s)
   tabs = [open_counter(), open_counter()]

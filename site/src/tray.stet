@@ -2,20 +2,15 @@
 import browser
 import icons { Icon }
 import page
-import storage
 import widgets/dialog
 import ./artwork
 import ./minting
 import ./picture/pen { pen_of }
-import ./rules/counter { Event }
 import ./rules/currency { Kind, Origin, Serial, Stock, first_six }
 import ./rules/draft { Draft }
-import ./rules/purse { Purse, read_purse }
+import ./saving
 
-// These aren't saved with the ledger, so that neither can spoil the other.
-live saved = storage.slot("coins", Purse(), from_text: read_purse)
-pub live purse = @saved.value
-pub live kinds = first_six + @purse.kinds()
+pub live kinds = first_six + saving.purse.value.kinds()
 
 var choice = Origin.stock(:moon)
 
@@ -29,7 +24,7 @@ fn choose(kind: Kind) {
 
 pub fn strike(drafted: Draft) {
   serial = page.uuid()
-  @saved.change(it => it.strike(serial, drafted))
+  saving.purse.change(it => it.strike(serial, drafted))
   @choice = :own(serial)
 }
 
@@ -39,12 +34,10 @@ action melt(name: Text, serial: Serial) {
 
   detail = "It leaves the tray for good, and its records leave the ledger."
   if await dialog.confirm("Melt {name}?", detail: detail, accept: "Melt it", is_destructive: true) {
-    @saved.change(it => it.melt(serial))
+    saving.purse.change(it => it.melt(serial))
     Window.focus(if minting.is_open { "mint" } else { "open-mint" })
   }
 }
-
-pub fn enter(event: Event) { @saved.change(it => it.enter(event)) }
 
 pub view Tray() {
   <div class="drawer">

@@ -4,6 +4,7 @@ import unicode
 import ./counter { Event }
 import ./currency { Design, Kind, Serial, Stock }
 import ./draft { Draft, longest_name, motto_of, tidied, trial_label }
+import ./record { new_record }
 import ./surface { Surface }
 
 pub const capacity = 6
@@ -107,6 +108,11 @@ pub fn Purse.melt(edit self, serial: Str) {
   @coins.retain(coin => coin.serial != serial)
 }
 
+pub fn Purse.longest(self, serial: Str, surface: Surface) -> Int? {
+  coin = try @coins.first_where(each_coin => each_coin.serial == serial)
+  coin.records.get(surface)
+}
+
 // Only a piece of that very coin sets its record, so one of a melted coin sets none.
 pub fn Purse.enter(edit self, event: Event) {
   claim @coins.size == old @coins.size
@@ -125,11 +131,10 @@ pub fn Purse.enter(edit self, event: Event) {
       }
   }
 
-  if event.cause != :came_to_rest { return }
-  piece = event.coin
-  i = @coins.find_where(coin => piece.kind.origin == :own(coin.serial)) else return
-  longest = @coins[i].records.get(piece.surface()) else piece.age
-  @coins[i].records[piece.surface()] = max(longest, piece.age)
+  i = @coins.find_where(coin => event.coin.kind.origin == :own(coin.serial)) else return
+  surface = event.coin.surface()
+  milliseconds = new_record(event, @coins[i].records.get(surface)) else return
+  @coins[i].records[surface] = milliseconds
 }
 
 pub data Saved { coins: List<OwnCoin> }
