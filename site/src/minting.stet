@@ -4,8 +4,9 @@ import icons { Icon }
 import ./picture/mint
 import ./picture/pen { pen_of }
 import ./rules/currency { Edge, Face, Kind, Metal, Stock, highest_pitch }
-import ./rules/draft { Draft, longest_name, trial_label }
-import ./rules/purse { Refusal }
+import ./rules/draft { Draft }
+import ./rules/names { longest_name, trial_label }
+import ./rules/refusal { Refusal }
 import ./saving
 import ./tray
 

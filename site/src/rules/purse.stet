@@ -1,19 +1,20 @@
 // The coins that the visitor has struck. Each holds its own records, so they go when it does.
 import json { Json }
-import unicode
 import ./counter { Event }
-import ./currency { Design, Kind, Serial, Stock }
-import ./draft { Draft, longest_name, motto_of, tidied, trial_label }
+import ./currency { Design, Kind, Serial }
+import ./draft { Draft }
+import ./names { is_good_name, is_same_name, motto_of, tidied }
 import ./record { new_record }
+import ./refusal { Refusal }
 import ./surface { Surface }
+
+part saved_coins
 
 pub const capacity = 6
 
 // `records` has its longest run on each slab, in milliseconds.
 pub data OwnCoin { serial: Serial, name: Text, design: Design, records: Map<Surface, Int> = Map() }
 pub OwnCoin is Json
-
-pub type Refusal = too_shrill | tray_full | no_name | long_name | trial_name | taken_name
 
 pub type Purse { pub readonly coins: List<OwnCoin> = [] }
   claim @coins.size <= 6
@@ -23,14 +24,6 @@ pub type Purse { pub readonly coins: List<OwnCoin> = [] }
       @coins[earlier].serial != coin.serial and not is_same_name(@coins[earlier].name, coin.name)
     }
   }
-
-fn is_same_name(one: Str, other: Str) -> Bool { unicode.name_key(one) == unicode.name_key(other) }
-
-spec fn is_good_name(name: Str) -> Bool {
-  1 <= unicode.grapheme_count(name) <= 12
-    and not is_same_name(name, "Trial")
-    and every stock in Stock.all { not is_same_name(name, stock.label) }
-}
 
 pub fn Purse.new() -> Purse { Purse {} }
 
@@ -78,28 +71,27 @@ pub fn Purse.strike(edit self, serial: Serial, drafted: Draft) fails Refusal {
       and coin.records.is_empty()
   }
 
-  if @refusal_of(drafted) is some(why) { fail why }
-  @coins.push(OwnCoin { serial, name: tidied(drafted.name), design: drafted.design })
+  @coins.push(OwnCoin { serial, name: @typed_name(drafted), design: drafted.design })
 }
 
-// Why this couldn't be struck, if it couldn't. A saved name may be untidy, and is taken as it
-// looks.
+// Why this couldn't be struck, if it couldn't.
 pub fn Purse.refusal_of(self, drafted: Draft) -> Refusal? {
-  name = tidied(drafted.name)
-  if @refusal(name, drafted.design) is some(why) { return why }
-  if @coins.any(coin => is_same_name(tidied(coin.name), name)) { :taken_name } else { none }
+  _ = @typed_name(drafted) catch why { return why }
+  none
 }
 
-fn Purse.refusal(self, name: Str, design: Design) -> Refusal? {
-  length = unicode.grapheme_count(name)
-  if not design.is_playable() { return :too_shrill }
-  if @coins.size == capacity { return :tray_full }
-  if length < 1 { return :no_name }
-  if length > longest_name { return :long_name }
-  if is_same_name(name, trial_label) { return :trial_name }
-  if Stock.all.any(stock => is_same_name(name, stock.label)) { return :taken_name }
-  if @coins.any(coin => is_same_name(coin.name, name)) { :taken_name } else { none }
+// The name that this would be struck under.
+fn Purse.typed_name(self, drafted: Draft) -> Text fails Refusal {
+  @check_can_hold(drafted.design)
+  names.from_typed(drafted.name, @names())
 }
+
+fn Purse.check_can_hold(self, design: Design) fails Refusal {
+  if not design.is_playable() { fail Refusal.too_shrill }
+  if @coins.size == capacity { fail Refusal.tray_full }
+}
+
+fn Purse.names(self) -> List<Text> { @coins.map(coin => coin.name) }
 
 pub fn Purse.melt(edit self, serial: Str) {
   claim identical(@coins, old @coins.filter(coin => coin.serial != serial))
@@ -135,33 +127,4 @@ pub fn Purse.enter(edit self, event: Event) {
   surface = event.coin.surface()
   milliseconds = new_record(event, @coins[i].records.get(surface)) else return
   @coins[i].records[surface] = milliseconds
-}
-
-pub data Saved { coins: List<OwnCoin> }
-pub Saved is Json
-
-pub Purse is StandIn {
-  fn stand_in(self) -> Saved { Saved { coins: @coins } }
-  fn from_stand_in(take saved: Saved) -> Purse? { purse_with(saved.coins) }
-}
-
-// Leaves out any coin that breaks a limit. Names aren't tidied, or two saved ones could become one.
-fn purse_with(coins: [OwnCoin]) -> Purse {
-  var purse = Purse()
-  for coin in coins {
-    name = unicode.trim(coin.name)
-    if purse.has(coin.serial) or purse.refusal(name, coin.design) is not none { continue }
-    purse.coins.push(OwnCoin { ..coin, name })
-  }
-
-  purse
-}
-
-data Unread { coins: List<json.RawJson> }
-Unread is Json
-
-// Reads the coins one at a time, so that one which can't be read doesn't spoil the others.
-pub fn read_purse(text: Str) -> Purse? {
-  unread = try json.try_decode<Unread>(text)
-  purse_with(unread.coins.filter_map(coin => json.try_decode<OwnCoin>(coin.text())))
 }

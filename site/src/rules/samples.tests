@@ -1,7 +1,9 @@
-// Coins for the tests to throw, and counters and events that are made from them.
+// Coins for the tests to throw, and the counters, events and purses that are made from them.
 import ./coin { Coin, Flick }
 import ./counter { Cause, Counter, Event }
 import ./currency { Design, Diameter, Edge, Face, Gauge, Kind, Metal, Stock, first_six }
+import ./draft { Draft }
+import ./purse { Purse }
 import ./surface { Surface }
 
 pub const minnow: Kind = Stock.minnow.kind()
@@ -42,4 +44,19 @@ pub fn ending(cause: Cause, kind: Kind, surface: Surface, age: Int, top: Face = 
   var coin = Coin(0, Flick { kind, place: surface.center(), throw: :drop, strength: 0, top })
   for _ in 0..age { coin.tick() }
   Event { cause, coin }
+}
+
+pub fn named(name: Str) -> Draft { Draft { name, design: moon.design } }
+
+// Each coin's serial is its position.
+pub fn purse_of(names: [Str]) -> Purse {
+  var purse = Purse()
+  for i, name in names { purse.strike("{i}", named(name)) }
+  purse
+}
+
+pub fn names_in(purse: Purse) -> List<Text> { purse.coins.map(coin => coin.name) }
+
+pub fn records_in(purse: Purse) -> List<List<Int>> {
+  purse.coins.map(coin => Surface.all.map(surface => coin.records.get(surface) else 0))
 }
