@@ -1,7 +1,7 @@
 // The mint, where a visitor designs a coin, tries it and strikes it.
 import browser
 import icons { Icon }
-import ./picture/mint
+import ./picture/faces
 import ./picture/pen { pen_of }
 import ./rules/currency { Edge, Face, Kind, Metal, Stock, highest_pitch }
 import ./rules/draft { Draft }
@@ -89,7 +89,7 @@ pub view Mint() {
 }
 
 fn paint(canvas: HTMLCanvasElement, face: Face) {
-  pen_of(canvas).draw_image(mint.preview(@drafted, face), 0, 0, 320, 320)
+  pen_of(canvas).draw_image(faces.preview(@drafted, face), 0, 0, 320, 320)
 }
 
 // Each change of design gets a fresh canvas.

@@ -36,7 +36,7 @@ test "the whir is at the spark that's drawn, and ends with a slap" {
   press_for(tab, 110, -55, 0ms)
   wait(200ms)
   expect last_cue().whirs.is_empty()
-  heard = Speaker.play.calls.flat_map(call => call.args.cue.strikes.map(strike => strike.cause))
+  heard = Speaker.play.calls.flat_map(call => call.args.cue.blows.map(blow => blow.cause))
   expect heard == [:flicked, :slapped]
 }
 

@@ -8,7 +8,7 @@ import { pageScript, pointOnCounter, reload, waitFor } from "./support/page.mjs"
 
 const starter = await pageScript("starter.js");
 
-// How hard a Moon is struck at one sample, which is how far its four tones change between the 5 ms
+// How hard a blow a Moon gets at one sample, which is how far its four tones change between the 5 ms
 // before that and the 5 ms after.
 function blowAt({ left, right, rate }, at) {
   const span = Math.round(rate / 200);

@@ -6,7 +6,7 @@ import ../rules/coin { Coin, Flick }
 import ../rules/counter { Counter }
 import ./camera { Camera }
 import ./countertop { at_height }
-import ./mint { Faces }
+import ./faces { Faces }
 import ./pen { Pen, chalk, start_circle, write }
 import ./solid
 
@@ -30,15 +30,15 @@ pub fn draw(pen: Pen, camera: Camera, flick: Flick, faces: Faces) {
   }
 }
 
-// The path comes from trying the roll on an empty counter.
+// The path comes from rehearsing the roll on an empty counter.
 fn draw_path(pen: Pen, flick: Flick) {
-  var trial = Counter()
-  _ = trial.flick(flick)
+  var rehearsal = Counter()
+  _ = rehearsal.flick(flick)
   pen.fill_style = chalk
   for dot in 0..path_dots {
-    trial.advance(ticks_between_dots)
+    rehearsal.advance(ticks_between_dots)
     pen.global_alpha = 1.0 - F64(dot) / F64(path_dots)
-    start_circle(pen, trial.coins[0].place, 1.3)
+    start_circle(pen, rehearsal.coins[0].place, 1.3)
     pen.fill()
   }
 }

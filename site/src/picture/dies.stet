@@ -1,4 +1,4 @@
-// What's struck on each coin, and the colors of the metals. Drawings are SVG paths, on a coin whose
+// What's raised on each coin, and the colors of the metals. Drawings are SVG paths, on a coin whose
 // radius is 100.
 import math { tau }
 import ../rules/currency { Metal, Stock }

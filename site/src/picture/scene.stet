@@ -6,7 +6,7 @@ import ../rules/plane { radians }
 import ../rules/surface { Surface }
 import ./camera { Camera }
 import ./countertop { at_height, within_slab }
-import ./mint { Faces }
+import ./faces { Faces }
 import ./pen { Pen, hex, start_circle }
 import ./pose { Pose }
 import ./solid

@@ -8,7 +8,7 @@ import ../rules/plane { point }
 import ../rules/surface { Surface }
 import ./camera { Camera, Spot }
 import ./dies { luster }
-import ./mint { Faces }
+import ./faces { Faces }
 import ./outline { bumps, outline }
 import ./pen { Pen, add_polygon, briefly, gradient_between }
 import ./pose { Pose }

@@ -2,7 +2,7 @@
 import json { Json }
 import ./motion { Radius }
 
-// `sound_speed` is in meters a second, and `ring` is the seconds that a struck coin takes to fade.
+// `sound_speed` is in meters a second, and `ring` is the seconds that a coin's ring takes to fade.
 // `softness` scales the drag, as a percentage.
 pub table Metal | sound_speed: F64 | ring: F64 | softness: u8 {
   tin           | 2500.0           | 0.06      | 135
@@ -13,7 +13,7 @@ pub table Metal | sound_speed: F64 | ring: F64 | softness: u8 {
   silver        | 2680.0           | 1.4       | 85
 }
 
-// `bumps` is how many times the edge strikes the counter in one lap of the rim. `roughness` scales
+// `bumps` is how many times the edge meets the counter in one lap of the rim. `roughness` scales
 // the drag, as a percentage.
 pub table Edge | label: Str    | bumps: u8 | roughness: u8 {
   smooth       | "smooth edge" | 0         | 90

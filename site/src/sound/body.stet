@@ -1,4 +1,4 @@
-// Something that rings when it's struck or rubbed, as a bank of resonators.
+// Something that rings when it's tapped or rubbed, as a bank of resonators.
 import math { pi, tau }
 import ./timbre { Tone }
 

@@ -22,14 +22,15 @@ pub data Whir {
   tilt: F64,
 }
 
-pub data Strike { source: Source, cause: Cause }
+// A single sound, such as a flick, a knock or a slap.
+pub data Blow { source: Source, cause: Cause }
 
 // Only the coins in `ids` are to be heard, so an empty cue asks for silence. `pace` is how fast
 // time is passing on the counter, where 1 is usual.
 pub data Cue {
   ids: List<Int> = [],
   whirs: List<Whir> = [],
-  strikes: List<Strike> = [],
+  blows: List<Blow> = [],
   pace: F64 = 1.0,
 }
 
@@ -51,22 +52,22 @@ pub fn Cue.new(coins: [Coin], events: [Event], pace: F64, yaw: Bearing) -> Cue {
       and whir.whirl == coin.motion.turn.sign * coin.motion.whirl
   }
 
-  // Each event is struck once, on its own coin and slab.
-  claim result.strikes.size == events.size
+  // Each event makes one blow, on its own coin and slab.
+  claim result.blows.size == events.size
   claim every i, event in events {
-    strike = result.strikes[i]
-    identical(strike.cause, event.cause)
-      and strike.source.id == event.coin.id
-      and strike.source.kind == event.coin.kind
-      and strike.source.surface == event.coin.surface()
+    blow = result.blows[i]
+    identical(blow.cause, event.cause)
+      and blow.source.id == event.coin.id
+      and blow.source.kind == event.coin.kind
+      and blow.source.surface == event.coin.surface()
   }
 
   claim result.ids == coins.map(coin => coin.id)
   claim identical(result.pace, pace)
 
   whirs = coins.filter(coin => coin.is_moving()).map(coin => whir_of(coin, yaw))
-  strikes = events.map(event => Strike { source: source_of(event.coin, yaw), cause: event.cause })
-  Cue { ids: coins.map(coin => coin.id), whirs, strikes, pace }
+  blows = events.map(event => Blow { source: source_of(event.coin, yaw), cause: event.cause })
+  Cue { ids: coins.map(coin => coin.id), whirs, blows, pace }
 }
 
 fn whir_of(coin: Coin, yaw: Bearing) -> Whir {

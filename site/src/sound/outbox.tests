@@ -15,7 +15,7 @@ fn post_a_roll(edit outbox: Outbox, now: MonotonicTime) {
 }
 
 fn collect_causes(edit outbox: Outbox) -> List<Cause> {
-  outbox.collect()?.strikes.map(strike => strike.cause) else []
+  outbox.collect()?.blows.map(blow => blow.cause) else []
 }
 
 test "a flick waits half a second for the sound, even if the browser allows none until later" {
@@ -29,7 +29,7 @@ test "a flick waits half a second for the sound, even if the browser allows none
   expect not outbox.has_cue()
 }
 
-test "after even a slow start, every strike is kept for an audio thread that's behind" {
+test "after even a slow start, every blow is kept for an audio thread that's behind" {
   var outbox = Outbox()
   now = Clock.monotonic()
   outbox.ask(now)

@@ -1,6 +1,6 @@
 // Turns cues into stereo samples. It runs on the browser's audio thread.
 import ./chime { Chime }
-import ./cue { Cue, Strike }
+import ./cue { Blow, Cue }
 import ./voice { Voice }
 
 // Past this many, the oldest is faded out.
@@ -33,15 +33,15 @@ pub fn Synth.hear(edit self, cue: Cue) {
     }
   }
 
-  for strike in cue.strikes { @strike(strike) }
+  for blow in cue.blows { @start_chime(blow) }
   for edit chime in @chimes {
     if not cue.ids.has(chime.source.id) { chime.stop() }
   }
 }
 
-fn Synth.strike(edit self, strike: Strike) {
+fn Synth.start_chime(edit self, blow: Blow) {
   for edit chime in @chimes {
-    if strike.cause == :slapped and chime.source.id == strike.source.id { chime.stop() }
+    if blow.cause == :slapped and chime.source.id == blow.source.id { chime.stop() }
   }
 
   if @chimes.count(chime => not chime.is_stopped()) == most_chimes
@@ -49,7 +49,7 @@ fn Synth.strike(edit self, strike: Strike) {
     @chimes[oldest].stop()
   }
 
-  @chimes.push(Chime(strike, @sample_rate))
+  @chimes.push(Chime(blow, @sample_rate))
 }
 
 // The block has a left and a right sample in turn.

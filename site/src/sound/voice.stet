@@ -90,14 +90,14 @@ data Forces { tap: F64, click: F64, hiss: F64 }
 
 fn Voice.forces(self) -> Forces {
   weight = F64(@whir.source.kind.design.radius() + 8) / 30.0
-  blow = weight * @sample_rate.sqrt()
+  impulse = weight * @sample_rate.sqrt()
 
   // An upright coin only hums, and it taps harder the further that it swings its weight about.
   swing = 0.25 + 0.75 * @whir.tilt.cos()
   clarity = max(0.0, 1.0 - @bump_rate / fastest_bumps)
   Forces {
-    tap: 0.024 * blow * swing / (1.0 + @lap_rate.abs() / 30.0).sqrt(),
-    click: 0.05 * blow * clarity / (@bump_rate + 30.0).sqrt(),
+    tap: 0.024 * impulse * swing / (1.0 + @lap_rate.abs() / 30.0).sqrt(),
+    click: 0.05 * impulse * clarity / (@bump_rate + 30.0).sqrt(),
     hiss: weight * (0.03 + 0.035 * (@whir.rim_rate / 6.0).tanh()),
   }
 }

@@ -1,6 +1,6 @@
-// Strikes the picture of each face once, to be squashed and turned wherever a coin is drawn.
+// Draws the picture of each face once, to be squashed and turned wherever a coin is drawn.
 import browser
-import ../rules/currency { Design, Face, Kind }
+import ../rules/currency { Design, Face, Kind, Origin }
 import ../rules/draft { Draft }
 import ../rules/plane { point }
 import ./dies { Luster, luster }
@@ -14,7 +14,7 @@ pub type Faces { pictures: Map<Kind, List<HTMLCanvasElement>> }
 
 pub fn Faces.new() -> Faces { Faces { pictures: Map() } }
 
-// Strikes the faces of any of these that it lacks, and lets go of all others.
+// Draws the faces of any of these that it lacks, and lets go of all others.
 pub fn Faces.keep(edit self, kinds: [Kind]) {
   @pictures.retain((kind, _) => kinds.has(kind))
   for kind in kinds {
@@ -27,15 +27,24 @@ pub fn Faces.picture(self, kind: Kind, face: Face) -> HTMLCanvasElement {
 }
 
 fn both_faces(kind: Kind) -> List<HTMLCanvasElement> {
-  step = if kind.origin is :stock(_) { motto_step } else { name_step }
-  Face.all.map(face => strike(kind.design, Lettering { words: kind.motto, step }, face))
+  Face.all.map(face => draw_face(kind.design, kind.origin, kind.motto, face))
 }
 
+// A draft may be too shrill to be a Kind, but it looks as its trial would.
 pub fn preview(drafted: Draft, face: Face) -> HTMLCanvasElement {
-  strike(drafted.design, Lettering { words: drafted.motto(), step: name_step }, face)
+  draw_face(drafted.design, :trial, drafted.motto(), face)
 }
 
-fn strike(design: Design, motto: Lettering, face: Face) -> HTMLCanvasElement {
+fn lettering_of(origin: Origin, motto: Str, face: Face) -> Lettering {
+  if face == :tails {
+    return Lettering { words: "FREE PORT OF WHIRL", step: motto_step }
+  }
+
+  Lettering { words: motto, step: if origin is :stock(_) { motto_step } else { name_step } }
+}
+
+fn draw_face(design: Design, origin: Origin, motto: Str, face: Face) -> HTMLCanvasElement {
+  lettering = lettering_of(origin, motto, face)
   pen = blank_sheet(picture_size, picture_size)
   half = F64(picture_size) / 2.0
   pen.set_transform(half / 100.0, 0, 0, half / 100.0, half, half)
@@ -47,7 +56,11 @@ fn strike(design: Design, motto: Lettering, face: Face) -> HTMLCanvasElement {
   emboss(pen, metal, () => {
     fill_rim(pen, design)
     pen.fill(Path2D(dies.beads() + dies.mint_mark()))
-    if face == :heads { fill_heads(pen, design, motto) } else { fill_tails(pen, design) }
+    if face == :heads {
+      fill_heads(pen, design, lettering)
+    } else {
+      fill_tails(pen, design, lettering)
+    }
   })
 
   pen.global_composite_operation = :destination_out
@@ -92,13 +105,13 @@ fn fill_rim(pen: Pen, design: Design) {
   pen.fill(:evenodd)
 }
 
-fn fill_heads(pen: Pen, design: Design, motto: Lettering) {
+fn fill_heads(pen: Pen, design: Design, lettering: Lettering) {
   pen.fill(Path2D(dies.emblem(design.emblem)), :evenodd)
-  fill_lettering(pen, motto)
+  fill_lettering(pen, lettering)
 }
 
-fn fill_tails(pen: Pen, design: Design) {
-  fill_lettering(pen, Lettering { words: "FREE PORT OF WHIRL", step: motto_step })
+fn fill_tails(pen: Pen, design: Design, lettering: Lettering) {
+  fill_lettering(pen, lettering)
   if design.has_hole and design.value >= 10 {
     // Two digits have to fit between the ring round the hole and the beads.
     pen.font = "bold 32px 'Times New Roman', serif"
