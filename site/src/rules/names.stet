@@ -11,24 +11,24 @@ pub const trial_label = "Trial"
 // The name that a coin is struck under, given those of the visitor's other coins. One of those may
 // have been saved untidy, and is then also taken as it looks.
 pub fn from_typed(typed: Str, others: [Text]) -> Text fails Refusal {
-  name = tidied(typed)
-  is_taken = others.any(other => is_same_name(other, name) or is_same_name(tidied(other), name))
-  judged(name, is_taken)
+  judged(tidied(typed), name => {
+    others.any(other => is_same_name(other, name) or is_same_name(tidied(other), name))
+  })
 }
 
 // The name that a saved coin comes back under. It isn't tidied, or two saved names could become
 // one.
 pub fn from_saved(saved: Str, others: [Text]) -> Text fails Refusal {
-  name = unicode.trim(saved)
-  judged(name, others.any(other => is_same_name(other, name)))
+  judged(unicode.trim(saved), name => others.any(other => is_same_name(other, name)))
 }
 
-fn judged(name: Str, is_taken: Bool) -> Text fails Refusal {
+fn judged(name: Str, is_taken: fn(Str) -> Bool) -> Text fails Refusal {
   length = unicode.grapheme_count(name)
   if length < 1 { fail Refusal.no_name }
   if length > longest_name { fail Refusal.long_name }
   if is_same_name(name, trial_label) { fail Refusal.trial_name }
-  if is_taken or Stock.all.any(stock => is_same_name(name, stock.label)) { fail Refusal.taken_name }
+  if Stock.all.any(stock => is_same_name(name, stock.label)) { fail Refusal.taken_name }
+  if is_taken(name) { fail Refusal.taken_name }
   name
 }
 
